@@ -1,0 +1,35 @@
+// Gifts and limits are exact to the cent. A letter asks for whole dollars, which are plain Ints.
+pub type Usd = Decimal(2)
+
+// A sum that someone can enter, such as a gift or the contribution limit.
+pub type Amount = Usd where 0.01 <= it <= 1_000_000, "Enter an amount from $0.01 to $1,000,000."
+
+pub type Dollars = Int where 1 <= it <= 1_000_000, "Enter whole dollars, from 1 to 1,000,000."
+
+pub fn from_dollars(dollars: Int) -> Usd {
+  claim result.units == dollars * 100
+
+  Usd.units(dollars * 100)
+}
+
+// Drops the cents, so the answer is never more than the amount, even below zero.
+pub fn whole_dollars(amount: Usd) -> Int {
+  claim result * 100 <= amount.units < (result + 1) * 100
+
+  amount.units.floor_div(100)
+}
+
+// Writes an amount as a letter would, with cents only if it has some.
+pub fn usd_text(amount: Usd) -> Text {
+  sign = if amount < 0 { "−" } else { "" }
+  cents = amount.units.abs()
+  fraction = if cents % 100 == 0 { "" } else { ".{(cents % 100).zero_pad(2)}" }
+  "{sign}${(cents / 100).with_commas()}{fraction}"
+}
+
+pub fn dollars_text(dollars: Int) -> Text { usd_text(from_dollars(dollars)) }
+
+expect usd_text(1500) == "$1,500"
+expect usd_text(20.07) == "$20.07"
+expect usd_text(-0.50) == "−$0.50"
+expect dollars_text(0) == "$0"

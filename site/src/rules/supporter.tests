@@ -1,0 +1,47 @@
+// Her gifts are out of order, and her latest, largest and typical ones all differ.
+pub fn maya() -> Supporter {
+  Supporter {
+    id: 1,
+    name: "Maya Okafor",
+    gifts: [
+      Gift { days_ago: 200, amount: 500, refunded: 200 },
+      Gift { days_ago: 40, amount: 60 },
+      Gift { days_ago: 3, amount: 900, refunded: 900 },
+      Gift { days_ago: 90, amount: 100.50 },
+    ],
+    pledges: [Pledge { monthly: 25, payments_left: 4 }, Pledge { monthly: 10, payments_left: 2 }],
+  }
+}
+
+pub fn newcomer() -> Supporter { Supporter { id: 2, name: "Noor Haddad" } }
+
+pub fn giver(amounts: [Amount], days_ago: DaysAgo = 100) -> Supporter {
+  Supporter { id: 3, name: "Gil Reyes", gifts: amounts.map(amount => Gift { days_ago, amount }) }
+}
+
+test "gifts and pledges take room, and refunds give it back" {
+  expect (maya().given(), maya().refunded(), maya().pledged()) == (1560.50, 1100, 120)
+  expect maya().room(1000) == 419.50
+  expect maya().room(500) == -80.50
+  expect newcomer().room(1000) == 1000
+}
+
+test "a gift counts for what's left after its refund" {
+  expect maya().gift_size(:latest) == 60
+  expect maya().gift_size(:largest) == 300
+  expect maya().gift_size(:typical) == 100.50
+}
+
+test "of two middle gifts, the smaller is typical" {
+  expect giver([80, 10, 500, 20]).gift_size(:typical) == 20
+}
+
+test "of two gifts on one day, the first listed is the latest" {
+  expect giver([30, 10, 50]).gift_size(:latest) == 30
+}
+
+test "someone with no gift, or only a refunded one, has none to start from" (basis: Basis) {
+  refunded = Supporter { ..newcomer(), gifts: [Gift { days_ago: 1, amount: 5, refunded: 5 }] }
+  expect newcomer().gift_size(basis) is none
+  expect refunded.gift_size(basis) is none
+}
