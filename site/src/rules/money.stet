@@ -6,12 +6,6 @@ pub type Amount = Usd where 0.01 <= it <= 1_000_000, "Enter an amount from $0.01
 
 pub type Dollars = Int where 1 <= it <= 1_000_000, "Enter whole dollars, from 1 to 1,000,000."
 
-pub fn from_dollars(dollars: Int) -> Usd {
-  claim result.units == dollars * 100
-
-  Usd.units(dollars * 100)
-}
-
 // Drops the cents, so the answer is never more than the amount, even below zero.
 pub fn whole_dollars(amount: Usd) -> Int {
   claim result * 100 <= amount.units < (result + 1) * 100
@@ -27,7 +21,7 @@ pub fn usd_text(amount: Usd) -> Text {
   "{sign}${(cents / 100).with_commas()}{fraction}"
 }
 
-pub fn dollars_text(dollars: Int) -> Text { usd_text(from_dollars(dollars)) }
+pub fn dollars_text(dollars: Int) -> Text { usd_text(Usd(dollars)) }
 
 expect usd_text(1500) == "$1,500"
 expect usd_text(20.07) == "$20.07"

@@ -1,0 +1,55 @@
+// The friendly figures: the sums that look natural on a reply card.
+import ./money { Dollars, Usd, whole_dollars }
+
+// Its multiples are always friendly, so there's a figure to round to however short the list is.
+pub const large_step = 500
+
+// The list may be in any order.
+pub data Figures { listed: List<Dollars> }
+
+pub type Rounding = nearest | up | down
+
+pub spec fn is_friendly(figures: Figures, dollars: Int) -> Bool {
+  dollars % large_step == 0 or any figure in figures.listed { figure == dollars }
+}
+
+// Returns the largest friendly figure that isn't above `dollars`.
+pub fn Figures.at_most(self, dollars: Int) -> Int {
+  claim result <= dollars and is_friendly(self, result)
+  claim every skipped in result + 1..=dollars { not is_friendly(self, skipped) }
+
+  var best = dollars.floor_div(large_step) * large_step
+  for figure in @listed {
+    if best < figure <= dollars { best = figure }
+  }
+
+  best
+}
+
+// Returns the smallest friendly figure that's above `dollars`.
+pub fn Figures.above(self, dollars: Int) -> Int {
+  claim result > dollars and is_friendly(self, result)
+  claim every skipped in dollars + 1..result { not is_friendly(self, skipped) }
+
+  var best = (dollars.floor_div(large_step) + 1) * large_step
+  for figure in @listed {
+    if dollars < figure < best { best = figure }
+  }
+
+  best
+}
+
+// An amount that's halfway between two figures is nearest to the larger.
+pub fn Figures.round(self, amount: Usd, rounding: Rounding) -> Int {
+  claim is_friendly(self, result)
+  claim if rounding == :down { result * 100 <= amount.units }
+  claim if rounding == :up { result * 100 >= amount.units }
+
+  lower = @at_most(whole_dollars(amount))
+  upper = @above(whole_dollars(amount - 0.01))
+  match rounding {
+    :down => lower
+    :up => upper
+    :nearest => if amount - Usd(lower) < Usd(upper) - amount { lower } else { upper }
+  }
+}
