@@ -1,0 +1,62 @@
+// The last two steps, which no clause can get around. The first makes three amounts distinct and
+// rising, and the second fits them into a supporter's room.
+import ./figures { Figures }
+import ./money { Dollars, Usd, whole_dollars }
+
+// The three amounts as the clauses have them. They may be equal, or out of order.
+pub type Draft = [Usd; 3]
+
+// What takes the place of amounts that don't fit.
+pub type Fallback = friendly | all_room | nothing
+
+pub spec fn is_rising(amounts: [Int]) -> Bool {
+  every later in 1..amounts.size { amounts[later - 1] < amounts[later] }
+}
+
+fn nearest_dollar(amount: Usd) -> Int { whole_dollars(amount + 0.50) }
+
+// Puts the amounts in order, in whole dollars. One that isn't above the one before it moves up to
+// the next friendly figure, so a tie never costs a letter one of its amounts.
+pub fn separate(draft: Draft, smallest: Dollars, figures: Figures) -> List<Int> {
+  claim result.size == 3 and is_rising(result) and result[0] >= smallest
+
+  sorted = draft.map(nearest_dollar).sorted()
+  low = max(sorted[0], smallest)
+  middle = if sorted[1] > low { sorted[1] } else { figures.above(low) }
+  high = if sorted[2] > middle { sorted[2] } else { figures.above(middle) }
+  [low, middle, high]
+}
+
+pub fn fit(
+  wanted: [Int],
+  room: Usd,
+  smallest: Dollars,
+  figures: Figures,
+  fallback: Fallback,
+) -> List<Int> {
+  proved require wanted.size == 3 and is_rising(wanted) and wanted[0] >= smallest
+  claim every amount in result { smallest <= amount and amount * 100 <= room.units }
+  claim result.size <= 3 and is_rising(result)
+
+  // An amount that fits is never dropped or changed.
+  claim every at in 0..3 {
+    if wanted[at] * 100 <= room.units { result.get(at) == wanted[at] }
+  }
+
+  most = whole_dollars(room)
+  var amounts = List<Int>()
+  for amount in wanted {
+    if amount <= most { amounts.push(amount) }
+  }
+
+  if amounts.size == wanted.size { return amounts }
+
+  top = match fallback {
+    :friendly => figures.at_most(most)
+    :all_room => most
+    :nothing => return amounts
+  }
+
+  if top >= smallest and amounts.all(amount => amount < top) { amounts.push(top) }
+  amounts
+}

@@ -1,0 +1,46 @@
+const listed = Figures { listed: [10, 25, 50, 100, 250] }
+
+test "amounts are put in order, to the nearest dollar" {
+  expect separate([80.50, 20.49, 33], 5, listed) == [20, 33, 81]
+}
+
+test "a tie moves up to the next friendly figure, and may push the next amount along" {
+  expect separate([25, 25, 200], 5, listed) == [25, 50, 200]
+  expect separate([25, 25, 50], 5, listed) == [25, 50, 100]
+  expect separate([250, 250, 250], 5, listed) == [250, 500, 1000]
+}
+
+test "nothing is under the smallest amount" {
+  expect separate([0, 3, 40], 7, listed) == [7, 10, 40]
+}
+
+fn fitted(room: Usd, fallback: Fallback) -> List<Int> {
+  fit([50, 200, 300], room, 20, listed, fallback)
+}
+
+test "an amount may fill the room exactly" (fallback: Fallback) {
+  expect fitted(300, fallback) == [50, 200, 300]
+}
+
+test "an amount that's a cent too large gives way" {
+  expect fitted(299.99, :friendly) == [50, 200, 250]
+  expect fitted(299.99, :all_room) == [50, 200, 299]
+  expect fitted(299.99, :nothing) == [50, 200]
+}
+
+test "a fallback that wouldn't rise is left out" {
+  expect fitted(240, :friendly) == [50, 200]
+  expect fitted(200.75, :all_room) == [50, 200]
+}
+
+test "a fallback can be the only amount, unless it's under the smallest" {
+  expect fitted(49, :friendly) == [25]
+  expect fitted(20, :all_room) == [20]
+  expect fitted(24, :friendly) == []
+  expect fitted(19.99, :all_room) == []
+}
+
+test "someone at or past the limit is asked for nothing" (fallback: Fallback) {
+  expect fitted(0, fallback) == []
+  expect fitted(-700, fallback) == []
+}
