@@ -1,0 +1,70 @@
+// A clause does one thing to the three amounts of the supporters that it's for.
+import ./asks { Draft }
+import ./figures { Figures, Rounding }
+import ./money { Dollars, Usd }
+import ./supporter { Basis, DaysAgo, Supporter }
+
+// Scaling stops here, far above any limit, so that no run of clauses can overflow.
+const most_scaled: Usd = 1_000_000_000
+
+pub type Percent = Int where 1 <= it <= 1000, "Enter a whole percentage, from 1 to 1,000."
+
+pub type Audience =
+  | everyone
+  | recent(days: DaysAgo)
+  | lapsed(days: DaysAgo)
+  | no_gift
+  | one_gift
+  | repeat
+  | pledging
+  | major(least: Dollars)
+
+pub type Action =
+  | start_from(Basis)
+  | start_at(Dollars)
+  | scale(Percent)
+  | spread([Percent; 3])
+  | round(Rounding)
+  | skip
+
+pub data Clause { key id: Int, action: Action, audience: Audience = :everyone, is_on: Bool = true }
+
+// What a clause did for one supporter.
+pub type Effect = switched_off | not_for_them | no_gift_to_use | skipped | amounts(Draft)
+
+pub fn Audience.includes(self, supporter: Supporter) -> Bool {
+  gifts = supporter.kept_gifts()
+  match self {
+    :everyone => true
+    :recent(days) => gifts.any(gift => gift.days_ago <= days)
+    :lapsed(days) => not gifts.is_empty() and gifts.all(gift => gift.days_ago > days)
+    :no_gift => gifts.is_empty()
+    :one_gift => gifts.size == 1
+    :repeat => gifts.size > 1
+    :pledging => not supporter.pledges.is_empty()
+    :major(least) => gifts.any(gift => gift.kept() >= Usd(least))
+  }
+}
+
+pub fn Clause.effect(self, draft: Draft, supporter: Supporter, figures: Figures) -> Effect {
+  if not @is_on { return :switched_off }
+  if not @audience.includes(supporter) { return :not_for_them }
+
+  match @action {
+    :start_from(basis) => {
+      size = supporter.gift_size(basis) else return :no_gift_to_use
+      :amounts([size; 3])
+    }
+    :start_at(dollars) => :amounts([Usd(dollars); 3])
+    :scale(percent) => :amounts(draft_by(at => scaled(draft[at], percent)))
+    :spread(percents) => :amounts(draft_by(at => scaled(draft[at], percents[at])))
+    :round(rounding) => :amounts(draft_by(at => Usd(figures.round(draft[at], rounding))))
+    :skip => :skipped
+  }
+}
+
+fn draft_by(amount_at: fn(Int) -> Usd) -> Draft { [amount_at(0), amount_at(1), amount_at(2)] }
+
+fn scaled(amount: Usd, percent: Percent) -> Usd {
+  min((amount * percent).div(100, :half_up), most_scaled)
+}
