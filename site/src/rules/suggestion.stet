@@ -1,0 +1,77 @@
+// Runs a plan for one supporter. Every amount that the page shows or exports comes from `suggest`.
+import ./asks { Draft, fit, is_rising, separate }
+import ./clause { Effect }
+import ./money { Usd }
+import ./plan { Plan }
+import ./supporter { Supporter, cents_counted }
+
+pub data Suggestion {
+  // One for each clause in order, as far as the first that skips the supporter.
+  effects: List<Effect>,
+  room: Usd,
+  // The amounts before the limit is applied. There are none if the supporter was skipped.
+  wanted: List<Int> = [],
+  amounts: List<Int> = [],
+}
+
+pub table Outcome | label: Str {
+  in_full         | "As the clauses say"
+  trimmed         | "Trimmed to fit"
+  no_room         | "No room"
+  skipped         | "Skipped"
+}
+
+spec fn is_skipped(plan: Plan, supporter: Supporter) -> Bool {
+  any clause in plan.clauses {
+    clause.is_on and clause.action is :skip and clause.audience.includes(supporter)
+  }
+}
+
+pub fn suggest(plan: Plan, supporter: Supporter) -> Suggestion {
+  spec cents_left = plan.limit.units - cents_counted(supporter)
+  claim result.room.units == cents_left
+
+  // Nobody who gives a suggested amount goes past the limit, even once their pledges are paid.
+  claim every amount in result.amounts {
+    cents_counted(supporter) + amount * 100 <= plan.limit.units
+  }
+
+  claim every amount in result.amounts { amount >= plan.smallest }
+  claim result.amounts.size <= 3 and is_rising(result.amounts)
+
+  // A skip holds wherever it stands among the clauses, so a recent giver isn't asked again.
+  claim if is_skipped(plan, supporter) { result.amounts.is_empty() and result.wanted.is_empty() }
+  claim every clause in plan.clauses {
+    if clause.is_on and clause.action is :skip and clause.audience is :recent(days) {
+      result.amounts.is_empty()
+        or every gift in supporter.gifts { gift.days_ago > days or gift.refunded == gift.amount }
+    }
+  }
+
+  // Anyone else gets all three amounts, unless the largest doesn't fit. Those that do fit stay.
+  claim if not is_skipped(plan, supporter) {
+    result.wanted.size == 3 and every at in 0..3 {
+      if result.wanted[at] * 100 <= cents_left { result.amounts.get(at) == result.wanted[at] }
+    }
+  }
+
+  room = supporter.room(plan.limit)
+  var draft: Draft = [Usd(plan.smallest); 3]
+  var effects = List<Effect>()
+  for clause in plan.clauses {
+    effect = clause.effect(draft, supporter, plan.figures)
+    effects.push(effect)
+    if effect is :skipped { return Suggestion { effects, room } }
+    if effect is :amounts(changed) { draft = changed }
+  }
+
+  wanted = separate(draft, plan.smallest, plan.figures)
+  amounts = fit(wanted, room, plan.smallest, plan.figures, plan.fallback)
+  Suggestion { effects, room, wanted, amounts }
+}
+
+pub fn Suggestion.outcome(self) -> Outcome {
+  if @wanted.is_empty() { return :skipped }
+  if @amounts.is_empty() { return :no_room }
+  if @amounts == @wanted { :in_full } else { :trimmed }
+}

@@ -1,0 +1,52 @@
+import ./clause { Clause }
+import ./people { giver, maya, newcomer }
+
+const usual = Plan {
+  limit: 1000,
+  clauses: [
+    Clause { id: 1, action: :start_from(:largest) },
+    Clause { id: 2, action: :scale(50), audience: :pledging },
+    Clause { id: 3, action: :spread([100, 160, 300]) },
+    Clause { id: 4, action: :round(:nearest) },
+    Clause { id: 5, action: :skip, audience: :recent(30) },
+  ],
+}
+
+test "the clauses run from the top, and the limit comes last" {
+  expect suggest(usual, maya()) == Suggestion {
+    effects: [
+      :amounts([300, 300, 300]),
+      :amounts([150, 150, 150]),
+      :amounts([150, 240, 450]),
+      :amounts([150, 250, 500]),
+      :not_for_them,
+    ],
+    room: 419.50,
+    wanted: [150, 250, 500],
+    amounts: [150, 250, 350],
+  }
+}
+
+test "someone whom no clause starts begins at the smallest amount" {
+  expect suggest(usual, newcomer()).amounts == [10, 15, 35]
+  expect suggest(Plan {}, maya()).amounts == [10, 15, 20]
+}
+
+test "each outcome is told from the others" {
+  expect suggest(usual, giver([100])).outcome() == :in_full
+  expect suggest(usual, maya()).outcome() == :trimmed
+  expect suggest(usual, giver([990.01])).outcome() == :no_room
+  expect suggest(usual, giver([1000], days_ago: 30)).outcome() == :skipped
+}
+
+// The proofs say nothing of a call that panics, so this runs any plan at all.
+test "whoever gives a suggested amount is still within the limit" (
+  chosen: Plan,
+  person: Supporter,
+) {
+  for amount in suggest(chosen, person).amounts {
+    var after = copy person
+    after.gifts.push(supporter.Gift { days_ago: 0, amount: Usd(amount) })
+    expect after.room(chosen.limit) >= 0
+  }
+}
