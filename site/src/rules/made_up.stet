@@ -27,7 +27,7 @@ const large_gifts: List<Amount> = [250, 250, 300, 400, 500, 500, 600, 750, 1000]
 pub fn supporters(seed: Int) -> List<Supporter> {
   var rng = random.new(seed)
   all_names = first_names.flat_map(first => last_names.map(last => "{first} {last}"))
-  names = rng.sample(all_names, headcount).sorted()
+  names = rng.sample(all_names, headcount)
   List.filled_by(headcount, id => someone(edit rng, id, names[id]))
 }
 

@@ -1,0 +1,53 @@
+// A small campaign for the page tests, whose figures were worked out by hand.
+import json
+import test_tabs { BrowserTab, css, open_tab }
+import ./rules/campaign { Campaign }
+import ./rules/clause { Clause }
+import ./rules/people { maya, newcomer }
+import ./rules/plan { Plan }
+import ./rules/supporter { Gift, Pledge, Supporter }
+
+// Maya is trimmed to fit, Noor has never given, Olga has room for all three amounts, Pat is pledged
+// past the limit, Quinn gave last week, and Ravi has room for just one amount.
+pub fn small_campaign() -> Campaign {
+  Campaign {
+    plan: Plan {
+      limit: 1000,
+      clauses: [
+        Clause { id: 0, action: :skip, audience: :recent(30) },
+        Clause { id: 1, action: :start_from(:largest) },
+        Clause { id: 2, action: :spread([50, 100, 200]) },
+        Clause { id: 3, action: :round(:down) },
+      ],
+    },
+    supporters: [
+      maya(),
+      newcomer(),
+      Supporter { id: 3, name: "Olga Park", gifts: [Gift { days_ago: 300, amount: 60 }] },
+      Supporter { id: 4, name: "Pat Dunne", pledges: [Pledge { monthly: 110, payments_left: 10 }] },
+      Supporter { id: 5, name: "Quinn Ito", gifts: [Gift { days_ago: 7, amount: 40 }] },
+      Supporter { id: 6, name: "Ravi Gill", gifts: [Gift { days_ago: 50, amount: 880 }] },
+    ],
+  }
+}
+
+pub fn open_campaign(chosen: Campaign) -> BrowserTab {
+  tab = open_tab("/")
+  tab.store(:local, "campaign", json.encode(chosen))
+  tab.reload()
+  tab
+}
+
+pub fn open_office() -> BrowserTab { open_campaign(small_campaign()) }
+
+pub fn enter(tab: BrowserTab, field: Str, text: Str) {
+  tab.type(field, text)
+  tab.press("enter")
+}
+
+// The table's column of suggested amounts.
+pub fn suggested(tab: BrowserTab) -> List<Text> { tab.texts(css(".supporters .amounts")) }
+
+pub const at_first: List<Text> = [
+  "$150 $250 $350", "$10 $15 $20", "$25 $50 $100", "No letter", "No letter", "$100",
+]

@@ -1,0 +1,80 @@
+import fields
+import extra/data_table { FilterOption, column }
+import ../desk
+import ../rules/campaign { Entry }
+import ../rules/money { Usd, usd_text }
+import ../rules/suggestion { Outcome }
+import ./amounts { Amounts, OutcomeMark }
+
+data Row {
+  id: Int,
+  name: Text,
+  kept: Usd,
+  pledged: Usd,
+  room: Usd,
+  amounts: List<Int>,
+  highest: Int?,
+  outcome: Outcome,
+}
+
+Row is fields.Fields
+
+fn row_for(entry: Entry) -> Row {
+  Row {
+    id: entry.supporter.id,
+    name: entry.supporter.name,
+    kept: entry.supporter.kept(),
+    pledged: entry.supporter.pledged(),
+    room: entry.suggestion.room,
+    amounts: entry.suggestion.amounts,
+    highest: entry.suggestion.amounts.last(),
+    outcome: entry.suggestion.outcome(),
+  }
+}
+
+const columns = [
+  column("name", "Supporter"),
+  column("kept", "Net gifts", searchable: false),
+  column("pledged", "Pledged", searchable: false),
+  column("room", "Room left", searchable: false),
+  column("highest", "Suggested", searchable: false),
+  column(
+    "outcome",
+    "Outcome",
+    options: Outcome.all.map(it => FilterOption { value: it.name, label: it.label }),
+    searchable: false,
+  ),
+]
+
+pub view SupporterTable() {
+  live rows = desk.entries.map(row_for)
+  live table = data_table.table(@rows, row => "{row.id}", columns)
+
+  <section class="panel supporters" aria-label="Supporters">
+    <header>
+      <h2>"Supporters"</h2>
+      <data_table.Search table={@table} label="Find a supporter"/>
+      <data_table.Filter table={@table} field="outcome"/>
+    </header>
+    <data_table.Table
+      table={@table}
+      label="Suggested amounts"
+      empty="There are no supporters."
+      class="in-pane"
+    >
+      view cell(row, field) { <Cell row={row} field={field}/> }
+    </data_table.Table>
+    <data_table.Footer table={@table}/>
+  </section>
+}
+
+view Cell(row: Row, field: Str) {
+  match field {
+    "name" => "{row.name}"
+    "kept" => <span class.muted={row.kept == 0}>{usd_text(row.kept)}</span>
+    "pledged" => <span class.muted={row.pledged == 0}>{usd_text(row.pledged)}</span>
+    "room" => <span class.danger={row.room < 0}>{usd_text(row.room)}</span>
+    "highest" => <Amounts amounts={row.amounts}/>
+    else => <OutcomeMark outcome={row.outcome}/>
+  }
+}
