@@ -56,6 +56,8 @@ h1, h2 { font-family: var(--font-heading); font-weight: 700 }
 .panel > header { display: flex; flex-wrap: wrap; align-items: center; gap: 0.5rem }
 .panel h2 { margin: 0; margin-inline-end: auto; font-size: 1.2rem }
 
+.hint { color: var(--muted-foreground); font-size: 0.8rem }
+
 input:user-invalid { outline: 2px solid var(--destructive) }
 
 @media (width < 62rem) {

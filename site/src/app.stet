@@ -1,4 +1,5 @@
 import icons { Icon }
+import ./views/clause_list { ClauseList }
 import ./views/limit_field { LimitField }
 import ./views/supporter_table { SupporterTable }
 
@@ -14,6 +15,7 @@ view Page() {
     <main>
       <div class="rules">
         <LimitField/>
+        <ClauseList/>
       </div>
       <div class="results">
         <SupporterTable/>

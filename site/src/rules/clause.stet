@@ -1,7 +1,7 @@
 // A clause does one thing to the three amounts of the supporters that it's for.
 import ./asks { Draft }
 import ./figures { Figures, Rounding }
-import ./money { Dollars, Usd }
+import ./money { Dollars, Usd, dollars_text }
 import ./supporter { Basis, DaysAgo, Supporter }
 
 // Scaling stops here, far above any limit, so that no run of clauses can overflow.
@@ -67,4 +67,30 @@ fn draft_by(amount_at: fn(Int) -> Usd) -> Draft { [amount_at(0), amount_at(1), a
 
 fn scaled(amount: Usd, percent: Percent) -> Usd {
   min((amount * percent).div(100, :half_up), most_scaled)
+}
+
+pub fn Clause.sentence(self) -> Text { "{action_text(@action)}, for {audience_text(@audience)}" }
+
+fn action_text(action: Action) -> Text {
+  match action {
+    :start_from(basis) => "Start from their {basis.name} gift"
+    :start_at(dollars) => "Start at {dollars_text(dollars)}"
+    :scale(percent) => "Scale all three to {percent}%"
+    :spread(percents) => "Spread to {percents[0]}%, {percents[1]}% and {percents[2]}%"
+    :round(rounding) => "Round {rounding.phrase} friendly figure"
+    :skip => "Skip this mailing"
+  }
+}
+
+fn audience_text(audience: Audience) -> Text {
+  match audience {
+    :everyone => "everyone"
+    :recent(days) => "givers in the last {days.with_noun("day", "days")}"
+    :lapsed(days) => "givers quiet over {days.with_noun("day", "days")}"
+    :no_gift => "those yet to give"
+    :one_gift => "one-time givers"
+    :repeat => "repeat givers"
+    :pledging => "those with a pledge"
+    :major(least) => "those with a gift of {dollars_text(least)} or more"
+  }
 }

@@ -7,7 +7,11 @@ pub const large_step = 500
 // The list may be in any order.
 pub data Figures { listed: List<Dollars> }
 
-pub type Rounding = nearest | up | down
+pub table Rounding | phrase: Str {
+  nearest          | "to the nearest"
+  up               | "up to a"
+  down             | "down to a"
+}
 
 pub spec fn is_friendly(figures: Figures, dollars: Int) -> Bool {
   dollars % large_step == 0 or any figure in figures.listed { figure == dollars }

@@ -75,3 +75,8 @@ pub fn Suggestion.outcome(self) -> Outcome {
   if @amounts.is_empty() { return :no_room }
   if @amounts == @wanted { :in_full } else { :trimmed }
 }
+
+// Whether the clause at this place in the plan was applied to the supporter.
+pub fn Suggestion.used_clause(self, place: Int) -> Bool {
+  @effects.get(place) is some(:amounts(_) | :skipped)
+}

@@ -1,0 +1,9 @@
+.clause { position: relative; display: grid; flex: 1; gap: 0.25rem; min-width: 0 }
+.clause > :global(.sentence:first-child) { padding-inline-end: 1.6rem }
+.off :global(b) { color: var(--muted-foreground); text-decoration: line-through }
+
+footer { display: flex; flex-wrap: wrap; align-items: center; gap: 0.45rem; min-height: 1.6rem; font-size: 0.75rem }
+button { position: absolute; inset-block-start: 0; inset-inline-end: -0.3rem; color: var(--muted-foreground) }
+
+.reach { margin-inline-end: auto; color: var(--muted-foreground) }
+.unused { color: var(--warning); font-weight: 600 }
