@@ -27,7 +27,7 @@ h1, h2 { font-family: var(--font-heading); font-weight: 700 }
   );
 }
 
-.masthead, .desk > main { max-width: 92rem; margin-inline: auto; padding-inline: clamp(0.75rem, 2vw, 2rem) }
+.masthead, .desk > main { width: 100%; max-width: 92rem; margin-inline: auto; padding-inline: clamp(0.75rem, 2vw, 2rem) }
 
 .masthead { display: flex; flex-wrap: wrap; align-items: center; gap: 0.75rem; padding-block: 1.1rem }
 .masthead > svg { width: 2.2rem; height: 2.2rem; color: var(--post-red) }
@@ -36,7 +36,7 @@ h1, h2 { font-family: var(--font-heading); font-weight: 700 }
 
 .desk > main {
   display: grid;
-  grid-template-columns: 25.5rem minmax(0, 1fr);
+  grid-template-columns: 26.5rem minmax(0, 1fr);
   align-items: start;
   gap: 1.25rem;
   padding-bottom: 3rem;
@@ -56,9 +56,23 @@ h1, h2 { font-family: var(--font-heading); font-weight: 700 }
 .panel > header { display: flex; flex-wrap: wrap; align-items: center; gap: 0.5rem }
 .panel h2 { margin: 0; margin-inline-end: auto; font-size: 1.2rem }
 
-.hint { color: var(--muted-foreground); font-size: 0.8rem }
+.hint { margin: 0; color: var(--muted-foreground); font-size: 0.8rem }
 
 input:user-invalid { outline: 2px solid var(--destructive) }
+
+/* Each column scrolls by itself, so the results stay in view while any clause is changed. */
+@media screen and (width >= 62rem) and (height >= 34rem) {
+  .desk { display: grid; grid-template-rows: auto auto minmax(0, 1fr); height: 100dvh }
+  .desk > main { grid-template-rows: minmax(0, 1fr); align-items: stretch; padding-bottom: 0 }
+
+  .rules, .results {
+    position: relative;
+    grid-auto-rows: max-content;
+    padding-bottom: 1.5rem;
+    overflow-y: auto;
+    scrollbar-width: thin;
+  }
+}
 
 @media (width < 62rem) {
   .desk > main { grid-template-columns: minmax(0, 1fr) }

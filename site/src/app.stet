@@ -1,5 +1,8 @@
 import icons { Icon }
+import widgets/toasts
 import ./views/clause_list { ClauseList }
+import ./views/final_steps { FinalSteps }
+import ./views/friendly_figures { FriendlyFigures }
 import ./views/limit_field { LimitField }
 import ./views/supporter_table { SupporterTable }
 
@@ -16,10 +19,13 @@ view Page() {
       <div class="rules">
         <LimitField/>
         <ClauseList/>
+        <FinalSteps/>
+        <FriendlyFigures/>
       </div>
       <div class="results">
         <SupporterTable/>
       </div>
     </main>
+    <toasts.ToastList/>
   </div>
 }

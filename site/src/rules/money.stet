@@ -23,6 +23,16 @@ pub fn usd_text(amount: Usd) -> Text {
 
 pub fn dollars_text(dollars: Int) -> Text { usd_text(Usd(dollars)) }
 
+// Reads 1250, 1,250 or $1,250. A comma anywhere else may be meant as a decimal point, so it's
+// refused.
+pub fn read_dollars(text: Str) -> Dollars? {
+  digits = text.trim().strip_prefix("$") else text.trim()
+  dollars = try digits.replace(",", "").to_int()
+  if digits.has(',') and digits != dollars.with_commas() { return none }
+  Dollars.of(dollars)
+}
+
+expect read_dollars(" $1,250") == 1250 and read_dollars("12,50") is none
 expect usd_text(1500) == "$1,500"
 expect usd_text(20.07) == "$20.07"
 expect usd_text(-0.50) == "−$0.50"
