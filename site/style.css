@@ -13,9 +13,20 @@ body { background: var(--paper) }
 h1, h2 { font-family: var(--font-heading); font-weight: 700 }
 
 /* The first, second and third amounts have the same colors all over the page. */
-.rung-0 { --rung: light-dark(#2f9c95, #4cc2b9) }
-.rung-1 { --rung: light-dark(#3b62b8, #84a5f0) }
-.rung-2 { --rung: light-dark(#d9822b, #f0a558) }
+.rung-0 { --mark: light-dark(#2f9c95, #4cc2b9) }
+.rung-1 { --mark: light-dark(#3b62b8, #84a5f0) }
+.rung-2 { --mark: light-dark(#d9822b, #f0a558) }
+
+/* So do the parts of a supporter's limit. */
+.kept { --mark: light-dark(#2b4376, #6f8fd6) }
+.pledged { --mark: light-dark(#a3b5dc, #c5d2f0) }
+.asked { --mark: light-dark(#e59a45, #f0a558) }
+.limit-key { --mark: var(--post-red) }
+
+.legend { display: flex; flex-wrap: wrap; gap: 0.2rem 1rem; margin: 0; padding: 0; font-size: 0.8rem }
+.legend li { display: flex; align-items: center; gap: 0.35rem; margin: 0 }
+.legend li::before { content: ""; width: 0.7rem; height: 0.7rem; border-radius: 2px; background: var(--mark) }
+.legend .limit-key::before { height: 2px }
 
 /* This is the edge of an airmail envelope. */
 .desk::before {

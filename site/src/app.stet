@@ -1,9 +1,11 @@
 import icons { Icon }
 import widgets/toasts
+import ./desk
 import ./views/clause_list { ClauseList }
 import ./views/final_steps { FinalSteps }
 import ./views/friendly_figures { FriendlyFigures }
 import ./views/limit_field { LimitField }
+import ./views/supporter_sheet { SupporterSheet }
 import ./views/supporter_table { SupporterTable }
 
 view Page() {
@@ -26,6 +28,7 @@ view Page() {
         <SupporterTable/>
       </div>
     </main>
+    if desk.is_sheet_open and desk.followed is some(entry) { <SupporterSheet entry={entry}/> }
     <toasts.ToastList/>
   </div>
 }

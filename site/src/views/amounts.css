@@ -4,8 +4,8 @@
 .amount {
   padding: 0.15rem 0.45rem;
   border-radius: 4px;
-  border-bottom: 2px solid var(--rung);
-  background: color-mix(in oklab, var(--rung) 14%, transparent);
+  border-bottom: 2px solid var(--mark);
+  background: color-mix(in oklab, var(--mark) 14%, transparent);
   color: var(--foreground);
   font-weight: 600;
   font-variant-numeric: tabular-nums;

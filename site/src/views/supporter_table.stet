@@ -56,6 +56,7 @@ pub view SupporterTable() {
       <data_table.Search table={@table} label="Find a supporter"/>
       <data_table.Filter table={@table} field="outcome"/>
     </header>
+    <p class="hint">"They're all made up. Pick one to see the working."</p>
     <data_table.Table
       table={@table}
       label="Suggested amounts"
@@ -70,7 +71,7 @@ pub view SupporterTable() {
 
 view Cell(row: Row, field: Str) {
   match field {
-    "name" => "{row.name}"
+    "name" => <button class="link row-link" on.click={desk.open_sheet(row.id)}>{row.name}</button>
     "kept" => <span class.muted={row.kept == 0}>{usd_text(row.kept)}</span>
     "pledged" => <span class.muted={row.pledged == 0}>{usd_text(row.pledged)}</span>
     "room" => <span class.danger={row.room < 0}>{usd_text(row.room)}</span>

@@ -1,0 +1,69 @@
+// Puts a suggestion into words, a step at a time. It works out no amounts of its own.
+import ./clause { Clause, Effect }
+import ./money { Usd, dollars_text, usd_text }
+import ./plan { Plan }
+import ./suggestion { Suggestion }
+
+// `amounts` is what the step left, and is empty if it did nothing or left nothing.
+pub data Step { title: Text, note: Text = "", amounts: List<Usd> = [], is_idle: Bool = false }
+
+pub fn steps(plan: Plan, suggestion: Suggestion) -> List<Step> {
+  var found: List<Step> = [
+    Step { title: "Begin at the smallest amount", amounts: List.filled(3, Usd(plan.smallest)) },
+  ]
+  for at, effect in suggestion.effects { found.push(clause_step(plan.clauses[at], effect)) }
+  if suggestion.outcome() == :skipped { return found }
+
+  found.push(Step {
+    title: "Make them distinct and rising, from {dollars_text(plan.smallest)} up",
+    amounts: suggestion.wanted.map(amount => Usd(amount)),
+  })
+
+  found.push(Step {
+    title: "Keep within the limit",
+    note: fitting_note(plan, suggestion),
+    amounts: suggestion.amounts.map(amount => Usd(amount)),
+  })
+
+  found
+}
+
+fn clause_step(clause: Clause, effect: Effect) -> Step {
+  title = clause.sentence()
+  match effect {
+    :amounts(draft) => Step { title, amounts: draft[..] }
+    :skipped => Step { title, note: "They get no letter this time." }
+    :switched_off => Step { title, note: "It's switched off.", is_idle: true }
+    :not_for_them => Step { title, note: "That isn't them.", is_idle: true }
+    :no_gift_to_use => Step { title, note: "They have no gift to start from.", is_idle: true }
+  }
+}
+
+fn fitting_note(plan: Plan, suggestion: Suggestion) -> Text {
+  room = usd_text(suggestion.room)
+  if suggestion.room < 0 {
+    return "Gifts and pledges are already {usd_text(-suggestion.room)} past it."
+  }
+
+  dropped = suggestion.wanted.filter(amount => not suggestion.amounts.has(amount))
+  if dropped.is_empty() { return "All three fit in the {room} that's left." }
+
+  verb = if dropped.size == 1 { "doesn't" } else { "don't" }
+  loss = "{listed(dropped)} {verb} fit in the {room} that's left"
+  added = suggestion.amounts.first_where(amount => not suggestion.wanted.has(amount))
+  if added is some(amount) {
+    return "{loss}, so {dollars_text(amount)} is offered instead."
+  }
+
+  if plan.fallback == :nothing {
+    "{loss}."
+  } else {
+    "{loss}, and there's no other figure to offer."
+  }
+}
+
+fn listed(amounts: [Int]) -> Text {
+  var texts = amounts.map(dollars_text)
+  last = texts.pop() else return ""
+  if texts.is_empty() { last } else { "{texts.join(", ")} and {last}" }
+}

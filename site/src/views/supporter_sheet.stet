@@ -1,0 +1,57 @@
+// One supporter's reply card, and the working behind it.
+import icons { Icon }
+import widgets/dialog
+import ../desk
+import ../rules/campaign { Entry }
+import ../rules/money { dollars_text, usd_text }
+import ../rules/working
+import ./amounts { OutcomeMark }
+import ./room_ledger { RoomLedger }
+
+pub view SupporterSheet(entry: Entry) {
+  <dialog.Sheet
+    side={:right}
+    class="working"
+    aria-label={entry.supporter.name}
+    on.close={desk.close_sheet()}
+  >
+    <div class="parts">
+      <header>
+        <h2>{entry.supporter.name}</h2>
+        <OutcomeMark outcome={entry.suggestion.outcome()}/>
+        <button class="ghost icon" aria-label="Close" on.click={desk.close_sheet()}>
+          <Icon name={icons.x}/>
+        </button>
+      </header>
+      if not entry.suggestion.amounts.is_empty() { <ReplyCard amounts={entry.suggestion.amounts}/> }
+      <section>
+        <h3>"Room under the limit"</h3>
+        <RoomLedger entry={entry} limit={desk.plan.limit}/>
+      </section>
+      <section>
+        <h3>"The working"</h3>
+        <Steps steps={working.steps(desk.plan, entry.suggestion)}/>
+      </section>
+    </div>
+  </dialog.Sheet>
+}
+
+view ReplyCard(amounts: [Int]) {
+  <figure class="reply-card" aria-label="Reply card">
+    <p><b>"Yes!"</b> " I'll help elect our next mayor with"</p>
+    <ul>
+      for amount in amounts { <li>{dollars_text(amount)}</li> }
+    </ul>
+  </figure>
+}
+
+view Steps(steps: [working.Step]) {
+  <ol class="steps">
+    for at, step in steps key at {
+      <li class.idle={step.is_idle}>
+        <div>"{step.title} " <small>"{step.note} "</small></div>
+        <b>{step.amounts.map(usd_text).join(" · ")}</b>
+      </li>
+    }
+  </ol>
+}
