@@ -1,14 +1,20 @@
 import icons { Icon }
 import widgets/toasts
 import ./desk
+import ./rules/spread { Band }
 import ./views/clause_list { ClauseList }
 import ./views/final_steps { FinalSteps }
 import ./views/friendly_figures { FriendlyFigures }
 import ./views/limit_field { LimitField }
+import ./views/spread_chart { SpreadChart }
+import ./views/summary { Summary }
 import ./views/supporter_sheet { SupporterSheet }
 import ./views/supporter_table { SupporterTable }
 
 view Page() {
+  // The range that was picked in the chart, to which the table is narrowed.
+  var band: Band? = none
+
   <div class="desk">
     <header class="masthead">
       <Icon name={icons.mail_open}/>
@@ -25,7 +31,12 @@ view Page() {
         <FriendlyFigures/>
       </div>
       <div class="results">
-        <SupporterTable/>
+        <Summary/>
+        <section class="panel" aria-label="Chart">
+          <h2>"The spread of amounts"</h2>
+          <SpreadChart chosen={edit @band}/>
+        </section>
+        <SupporterTable band={edit @band}/>
       </div>
     </main>
     if desk.is_sheet_open and desk.followed is some(entry) { <SupporterSheet entry={entry}/> }

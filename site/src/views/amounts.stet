@@ -2,6 +2,8 @@
 import ../rules/money { dollars_text }
 import ../rules/suggestion { Outcome }
 
+pub const ordinals: List<Text> = ["First", "Second", "Third"]
+
 pub view Amounts(amounts: [Int]) {
   <span class="amounts">
     for at, amount in amounts key at {

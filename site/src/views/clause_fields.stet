@@ -2,8 +2,7 @@
 import ../rules/clause { Action, Audience, Percent }
 import ../rules/figures { Rounding }
 import ../rules/supporter { Basis }
-
-const ordinals: List<Text> = ["First", "Second", "Third"]
+import ./amounts { ordinals }
 
 // Each kind of audience, as it is when it's first picked.
 const audiences: List<Audience> = [

@@ -1,8 +1,10 @@
 import fields
+import icons { Icon }
 import extra/data_table { FilterOption, column }
 import ../desk
 import ../rules/campaign { Entry }
 import ../rules/money { Usd, usd_text }
+import ../rules/spread { Band }
 import ../rules/suggestion { Outcome }
 import ./amounts { Amounts, OutcomeMark }
 
@@ -46,13 +48,26 @@ const columns = [
   ),
 ]
 
-pub view SupporterTable() {
-  live rows = desk.entries.map(row_for)
+fn is_listed(entry: Entry, band: Band?) -> Bool {
+  chosen = band else return true
+  entry.suggestion.amounts.any(amount => chosen.holds(amount))
+}
+
+pub view SupporterTable(edit band: Band?) {
+  live rows = desk.entries.filter(entry => is_listed(entry, @band)).map(row_for)
   live table = data_table.table(@rows, row => "{row.id}", columns)
 
   <section class="panel supporters" aria-label="Supporters">
     <header>
       <h2>"Supporters"</h2>
+      if @band is some(chosen) {
+        <button
+          aria-label="Show every range, and not just {chosen.label()}"
+          on.click={@band = none}
+        >
+          {chosen.label()} <Icon name={icons.x}/>
+        </button>
+      }
       <data_table.Search table={@table} label="Find a supporter"/>
       <data_table.Filter table={@table} field="outcome"/>
     </header>
@@ -60,7 +75,7 @@ pub view SupporterTable() {
     <data_table.Table
       table={@table}
       label="Suggested amounts"
-      empty="There are no supporters."
+      empty="Nobody is asked for an amount in this range."
       class="in-pane"
     >
       view cell(row, field) { <Cell row={row} field={field}/> }
