@@ -1,12 +1,13 @@
 import icons { Icon }
 import widgets/toasts
+import widgets/tooltips
 import ./desk
 import ./rules/spread { Band }
+import ./views/charts { Charts }
 import ./views/clause_list { ClauseList }
 import ./views/final_steps { FinalSteps }
 import ./views/friendly_figures { FriendlyFigures }
 import ./views/limit_field { LimitField }
-import ./views/spread_chart { SpreadChart }
 import ./views/summary { Summary }
 import ./views/supporter_sheet { SupporterSheet }
 import ./views/supporter_table { SupporterTable }
@@ -32,14 +33,12 @@ view Page() {
       </div>
       <div class="results">
         <Summary/>
-        <section class="panel" aria-label="Chart">
-          <h2>"The spread of amounts"</h2>
-          <SpreadChart chosen={edit @band}/>
-        </section>
+        <Charts band={edit @band}/>
         <SupporterTable band={edit @band}/>
       </div>
     </main>
     if desk.is_sheet_open and desk.followed is some(entry) { <SupporterSheet entry={entry}/> }
     <toasts.ToastList/>
+    <tooltips.Tooltips/>
   </div>
 }

@@ -13,6 +13,9 @@ pub fn whole_dollars(amount: Usd) -> Int {
   amount.units.floor_div(100)
 }
 
+// This is to a tenth of a percent, which is enough for the length of a bar.
+pub fn percent_of(part: Usd, whole: Usd) -> F64 { (F64(part) * 1000.0 / F64(whole)).round() / 10.0 }
+
 // Writes an amount as a letter would, with cents only if it has some.
 pub fn usd_text(amount: Usd) -> Text {
   sign = if amount < 0 { "−" } else { "" }

@@ -76,6 +76,9 @@ pub fn Suggestion.outcome(self) -> Outcome {
   if @amounts == @wanted { :in_full } else { :trimmed }
 }
 
+// This is zero if there's no letter.
+pub fn Suggestion.highest(self) -> Usd { Usd(@amounts.last() else 0) }
+
 // Whether the clause at this place in the plan was applied to the supporter.
 pub fn Suggestion.used_clause(self, place: Int) -> Bool {
   @effects.get(place) is some(:amounts(_) | :skipped)

@@ -27,6 +27,8 @@ pub fn Supporter.kept(self) -> Usd { @given() - @refunded() }
 
 pub fn Supporter.pledged(self) -> Usd { @pledges.sum(pledge => pledge.scheduled()) }
 
+pub fn Supporter.counted(self) -> Usd { @kept() + @pledged() }
+
 // The cents that count toward the limit. The claims use this, which shares no helper with the code.
 pub spec fn cents_counted(supporter: Supporter) -> Int {
   supporter.gifts.sum(gift => gift.amount.units)
@@ -38,7 +40,7 @@ pub spec fn cents_counted(supporter: Supporter) -> Int {
 pub fn Supporter.room(self, limit: Amount) -> Usd {
   claim result.units == limit.units - cents_counted(self)
 
-  limit - @kept() - @pledged()
+  limit - @counted()
 }
 
 // A gift that was refunded in full says nothing of what someone gives, so clauses pass over it.
