@@ -2,6 +2,7 @@
 import storage
 import ./rules/campaign { Campaign, Entry }
 import ./rules/clause { Clause }
+import ./rules/supporter { Gift, Pledge, Supporter }
 
 live saved = storage.slot("campaign", campaign.sample())
 
@@ -12,6 +13,27 @@ pub fn change(make_change: pure fn(edit Campaign)) { @saved.change(make_change) 
 
 pub fn change_clause(id: Int, make_change: pure fn(edit Clause)) {
   change(it => it.plan.change_clause(id, make_change))
+}
+
+pub fn change_supporter(id: Int, make_change: pure fn(edit Supporter)) {
+  change(it => {
+    if edit it.supporters.first_where(person => person.id == id) is some(found) {
+      make_change(edit found)
+    }
+  })
+}
+
+// These three act only on the row that was `seen`, since another tab may have moved it.
+pub fn replace_gift(id: Int, at: Int, seen: Gift, changed: Gift) {
+  change_supporter(id, it => if it.gifts.get(at) == seen { it.gifts[at] = changed })
+}
+
+pub fn remove_gift(id: Int, at: Int, seen: Gift) {
+  change_supporter(id, it => if it.gifts.get(at) == seen { _ = it.gifts.remove(at) })
+}
+
+pub fn remove_pledge(id: Int, at: Int, seen: Pledge) {
+  change_supporter(id, it => if it.pledges.get(at) == seen { _ = it.pledges.remove(at) })
 }
 
 var followed_id: Int? = none

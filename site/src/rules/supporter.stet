@@ -73,3 +73,13 @@ pub fn Supporter.gift_size(self, basis: Basis) -> Usd? {
     :typical => sizes.get((sizes.size - 1) / 2)
   }
 }
+
+// The gift goes before any others of its day, and so is the latest of them.
+pub fn Supporter.add_gift(edit self, gift: Gift) {
+  @gifts.insert(@gifts.find_where(other => other.days_ago >= gift.days_ago) else @gifts.size, gift)
+}
+
+// Returns none unless the refund is from nothing up to the whole gift.
+pub fn Gift.with_refund(self, refunded: Usd) -> Gift? {
+  if 0 <= refunded <= @amount { Gift { ..self, refunded } } else { none }
+}

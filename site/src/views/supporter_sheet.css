@@ -1,7 +1,8 @@
 .working { width: min(38rem, 100vw); max-width: 100vw }
 
-.parts, section { display: grid; grid-template-columns: minmax(0, 1fr); gap: 1.5rem }
-section { gap: 0.6rem }
+.parts, section, .detail { display: grid; grid-template-columns: minmax(0, 1fr); gap: 1.5rem }
+section, .detail { gap: 0.6rem }
+.detail { margin: 0; padding: 0.3rem 0 0 }
 
 header { display: flex; align-items: center; gap: 1rem }
 header button { margin-inline-start: auto }

@@ -1,11 +1,13 @@
 // One supporter's reply card, and the working behind it.
 import icons { Icon }
 import widgets/dialog
+import widgets/tabs
 import ../desk
 import ../rules/campaign { Entry }
 import ../rules/money { dollars_text, usd_text }
 import ../rules/working
 import ./amounts { OutcomeMark }
+import ./giving_record { GivingRecord }
 import ./room_ledger { RoomLedger }
 
 pub view SupporterSheet(entry: Entry) {
@@ -28,12 +30,36 @@ pub view SupporterSheet(entry: Entry) {
         <h3>"Room under the limit"</h3>
         <RoomLedger entry={entry} limit={desk.plan.limit}/>
       </section>
-      <section>
-        <h3>"The working"</h3>
-        <Steps steps={working.steps(desk.plan, entry.suggestion)}/>
-      </section>
+      <Details entry={entry}/>
     </div>
   </dialog.Sheet>
+}
+
+table Detail | label: Str {
+  steps      | "The working"
+  record     | "Gifts and pledges"
+}
+
+view Details(entry: Entry) {
+  var detail = Detail.steps
+
+  <section>
+    <tabs.Tabs
+      id="details"
+      aria-label="Details"
+      items={Detail.all}
+      selected={@detail}
+      on.select={@detail = value}
+    >
+      view label(choice) { {choice.label} }
+    </tabs.Tabs>
+    <tabs.Panel id="details" class="detail">
+      match @detail {
+        :steps => <Steps steps={working.steps(desk.plan, entry.suggestion)}/>
+        :record => <GivingRecord person={entry.supporter}/>
+      }
+    </tabs.Panel>
+  </section>
 }
 
 view ReplyCard(amounts: [Int]) {

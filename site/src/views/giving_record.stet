@@ -1,0 +1,115 @@
+// A supporter's gifts and pledges, which can be changed to see what the rules make of them.
+import icons { Icon }
+import widgets/toasts
+import ../desk
+import ../rules/money { Amount, Usd, usd_text }
+import ../rules/supporter { Basis, DaysAgo, Gift, Payments, Pledge, Supporter }
+
+pub view GivingRecord(person: Supporter) {
+  <dl class="bases">
+    for basis in Basis.all {
+      <div>
+        <dt>"Their {basis.name} gift"</dt> <dd>
+          {person.gift_size(basis).map(usd_text) else "None"}
+        </dd>
+      </div>
+    }
+  </dl>
+  <p class="hint">
+    "A gift counts for what's left after its refund. The typical one is the middle one by size."
+  </p>
+  <h3>"Gifts"</h3>
+  <ul class="gifts" tabindex="-1">
+    for at, gift in person.gifts key at { <GiftRow id={person.id} at={at} gift={gift}/> }
+    if person.gifts.is_empty() { <li class="muted">"They haven't given yet."</li> }
+  </ul>
+  <GiftForm id={person.id}/>
+  <h3>"Pledges"</h3>
+  <ul class="pledges" tabindex="-1">
+    for at, pledge in person.pledges key at { <PledgeRow id={person.id} at={at} pledge={pledge}/> }
+    if person.pledges.is_empty() { <li class="muted">"They have no payments to come."</li> }
+  </ul>
+  <PledgeForm id={person.id}/>
+}
+
+view GiftRow(id: Int, at: Int, gift: Gift) {
+  fn set_refund(refunded: Usd) {
+    changed = gift.with_refund(refunded) else {
+      toasts.show("A refund of this gift is from $0 to {usd_text(gift.amount)}.", kind: :warning)
+      return
+    }
+
+    desk.replace_gift(id, at, gift, changed)
+  }
+
+  <li>
+    <p>
+      <b>{usd_text(gift.amount)}</b>
+      if gift.days_ago == 0 { " today" } else { ", {gift.days_ago.with_noun("day", "days")} ago" }
+    </p>
+    <span class="muted">"Refunded $"</span>
+    <input
+      aria-label="Refund of gift {at + 1}"
+      inputmode="decimal"
+      value={gift.refunded}
+      on.change={set_refund(value)}
+    />
+    <button
+      class="ghost icon small"
+      aria-label="Remove gift {at + 1}"
+      on.click={desk.remove_gift(id, at, gift)}
+    >
+      <Icon name={icons.trash_2}/>
+    </button>
+  </li>
+}
+
+view PledgeRow(id: Int, at: Int, pledge: Pledge) {
+  <li>
+    <p>
+      <b>{usd_text(pledge.monthly)}</b>
+      " a month, with {pledge.payments_left.with_noun("payment", "payments")} to come"
+    </p>
+    <button
+      class="ghost icon small"
+      aria-label="Remove pledge {at + 1}"
+      on.click={desk.remove_pledge(id, at, pledge)}
+    >
+      <Icon name={icons.trash_2}/>
+    </button>
+  </li>
+}
+
+view GiftForm(id: Int) {
+  var amount: Amount? = none
+  var days_ago: DaysAgo? = 0
+
+  fn add() {
+    gift = Gift { amount: @amount else return, days_ago: @days_ago else return }
+    desk.change_supporter(id, it => it.add_gift(gift))
+    @amount = none
+  }
+
+  <form on.submit={add()}>
+    <label>"Gift in dollars" <input inputmode="decimal" required value={edit @amount}/></label>
+    <label>"Days ago" <input inputmode="numeric" required value={edit @days_ago}/></label>
+    <button>"Add gift"</button>
+  </form>
+}
+
+view PledgeForm(id: Int) {
+  var monthly: Amount? = none
+  var payments_left: Payments? = 6
+
+  fn add() {
+    pledge = Pledge { monthly: @monthly else return, payments_left: @payments_left else return }
+    desk.change_supporter(id, it => it.pledges.push(pledge))
+    @monthly = none
+  }
+
+  <form on.submit={add()}>
+    <label>"Dollars a month" <input inputmode="decimal" required value={edit @monthly}/></label>
+    <label>"Payments" <input inputmode="numeric" required value={edit @payments_left}/></label>
+    <button>"Add pledge"</button>
+  </form>
+}

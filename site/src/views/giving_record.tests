@@ -1,0 +1,78 @@
+import test_tabs { BrowserTab, css }
+import ../office { at_first, enter, open_office, suggested }
+
+with test_tabs
+
+fn open_record(name: Str) -> BrowserTab {
+  tab = open_office()
+  tab.click(name)
+  tab.click("Gifts and pledges")
+  tab
+}
+
+fn card(tab: BrowserTab) -> Text { tab.texts(css(".reply-card li")).join(" ") }
+
+fn room(tab: BrowserTab) -> Text { tab.texts(css(".ledger .total dd"))[0] }
+
+test "the record lists each gift and pledge" {
+  tab = open_record("Maya Okafor")
+  expect tab.texts(css(".bases dd")) == ["$60", "$300", "$100.50"]
+  expect tab.texts(css(".gifts p"))
+    == ["$500, 200 days ago", "$60, 40 days ago", "$900, 3 days ago", "$100.50, 90 days ago"]
+  expect tab.value("Refund of gift 1") == "200.00"
+  expect tab.texts(css(".pledges p"))
+    == ["$25 a month, with 4 payments to come", "$10 a month, with 2 payments to come"]
+}
+
+test "removing a gift or a pledge frees just its own room" {
+  tab = open_record("Maya Okafor")
+  tab.click("Remove pledge 2")
+  expect room(tab) == "$439.50"
+  tab.click("Remove gift 4")
+  expect room(tab) == "$540" and card(tab) == "$150 $250 $500"
+}
+
+test "a refund gives room back, but can't be more than its gift" {
+  tab = open_record("Ravi Gill")
+  for typed in ["880.01", "-1"] {
+    enter(tab, "Refund of gift 1", typed)
+    expect tab.is_visible("A refund of this gift is from $0 to $880.")
+    expect room(tab) == "$120" and tab.value("Refund of gift 1") == "0.00"
+  }
+
+  enter(tab, "Refund of gift 1", "680")
+  expect room(tab) == "$800" and card(tab) == "$100 $200 $350"
+}
+
+test "a pledge takes room from one supporter, once" {
+  tab = open_record("Olga Park")
+  tab.type("Dollars a month", "145")
+  tab.double_click("Add pledge")
+  expect room(tab) == "$70" and card(tab) == "$25 $50"
+  tab.reload()
+  expect suggested(tab) == at_first[..2] + ["$25 $50"] + at_first[3..]
+}
+
+test "an old gift raises the amounts, and one today stops the letter" {
+  tab = open_record("Noor Haddad")
+  expect tab.is_visible("They haven't given yet.")
+  tab.type("Days ago", "31")
+  enter(tab, "Gift in dollars", "100")
+  expect card(tab) == "$50 $100 $200"
+  tab.type("Days ago", "0")
+  enter(tab, "Gift in dollars", "5")
+  expect card(tab) == "" and tab.texts(css(".gifts p")) == ["$5 today", "$100, 31 days ago"]
+}
+
+test "a half-filled form adds nothing, and isn't carried to the next supporter" {
+  tab = open_record("Noor Haddad")
+  tab.click("Add gift")
+  tab.type("Gift in dollars", "50")
+  tab.type("Days ago", "")
+  tab.click("Add gift")
+  expect room(tab) == "$1,000"
+  tab.click("Close")
+  tab.click("Olga Park")
+  tab.click("Gifts and pledges")
+  expect tab.value("Gift in dollars") == ""
+}
