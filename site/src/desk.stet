@@ -43,8 +43,10 @@ pub var is_sheet_open = false
 pub live followed: Entry? =
   @entries.get(@entries.find_where(entry => entry.supporter.id == @followed_id) else 0)
 
+pub fn follow(id: Int) { @followed_id = id }
+
 pub fn open_sheet(id: Int) {
-  @followed_id = id
+  follow(id)
   @is_sheet_open = true
 }
 

@@ -1,6 +1,8 @@
 import icons { Icon }
 import ../desk
+import ../rules/campaign { Entry }
 import ../rules/clause { Clause }
+import ../rules/money { usd_text }
 import ./clause_fields { ActionFields, AudienceFields }
 
 pub view ClauseCard(clause: Clause) {
@@ -28,6 +30,7 @@ pub view ClauseCard(clause: Clause) {
         on.change={desk.change_clause(id, it => it.is_on = checked)}
       />
       if clause.is_on { <Reach place={place}/> } else { <span class="reach">"Switched off"</span> }
+      if desk.followed is some(entry) { <Trace entry={entry} place={place}/> }
       <button
         class="ghost icon small"
         aria-label="Remove clause {number}"
@@ -37,6 +40,20 @@ pub view ClauseCard(clause: Clause) {
       </button>
     </footer>
   </div>
+}
+
+// What the clause at this place did for one supporter.
+view Trace(entry: Entry, place: Int) {
+  effect = entry.suggestion.effects.get(place) else return
+  name = entry.supporter.name.cut(' ').0
+
+  match effect {
+    :amounts(draft) => <span class="trace used">{draft.map(usd_text).join(" · ")}</span>
+    :skipped => <span class="trace used">"Skips {name}"</span>
+    :not_for_them => <span class="trace">"Not for {name}"</span>
+    :no_gift_to_use => <span class="trace">"{name} has no gift"</span>
+    :switched_off => {}
+  }
 }
 
 view Reach(place: Int) {

@@ -5,6 +5,7 @@ import ../desk
 import ../rules/clause { Action, Audience }
 import ../rules/presets { Preset }
 import ./clause_card { ClauseCard }
+import ./follow_picker { FollowPicker }
 
 table NewClause | label: Str                  | action: Action           | audience: Audience {
   skip          | "Skip recent givers"        | :skip                    | :recent(30)
@@ -31,6 +32,7 @@ pub view ClauseList() {
         "They run from the top, each on the amounts that the one before left. Drag one to move it."
       </p>
     }
+    if desk.followed is some(entry) { <FollowPicker entry={entry}/> }
     <Sortable
       items={desk.plan.clauses}
       id={clause => clause.id}
