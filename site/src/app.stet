@@ -1,4 +1,4 @@
-import icons { Icon }
+import widgets/shortcuts { Command }
 import widgets/toasts
 import widgets/tooltips
 import ./desk
@@ -8,24 +8,40 @@ import ./views/clause_list { ClauseList }
 import ./views/final_steps { FinalSteps }
 import ./views/friendly_figures { FriendlyFigures }
 import ./views/limit_field { LimitField }
+import ./views/masthead { Masthead }
 import ./views/summary { Summary }
 import ./views/supporter_sheet { SupporterSheet }
 import ./views/supporter_table { SupporterTable }
 
+type Shortcut = undo | redo
+
+const commands = [
+  Command { id: Shortcut.undo, label: "Undo", keys: "mod+z" },
+  Command { id: Shortcut.redo, label: "Redo", keys: "mod+shift+z" },
+]
+
 view Page() {
   // The range that was picked in the chart, to which the table is narrowed.
   var band: Band? = none
+  var listener = shortcuts.Listener()
 
-  <div class="desk">
-    <header class="masthead">
-      <Icon name={icons.mail_open}/>
-      <hgroup>
-        <h1>"Three Asks"</h1>
-        <p>"Sensible amounts for every letter, and never a cent past the limit."</p>
-      </hgroup>
-    </header>
+  fn press(key: KeyEvent) {
+    shortcut = @listener.press(key, commands) else return
+    match shortcut {
+      :undo => desk.step_back()
+      :redo => desk.step_forward()
+    }
+  }
+
+  <div class="desk" on.keydown={press(event)}>
+    <Masthead/>
     <main>
       <div class="rules">
+        if desk.is_unreadable {
+          <p class="alert warning" role="alert">
+            "Your saved work couldn't be read, so this is the sample. Check the limit."
+          </p>
+        }
         <LimitField/>
         <ClauseList/>
         <FinalSteps/>

@@ -1,15 +1,39 @@
 // The page's state. Only the campaign is stored, and every suggestion is worked out from it.
 import storage
+import extra/undo
 import ./rules/campaign { Campaign, Entry }
 import ./rules/clause { Clause }
 import ./rules/supporter { Gift, Pledge, Supporter }
 
-live saved = storage.slot("campaign", campaign.sample())
+var history = undo.History<Campaign>.new(max_steps: 100)
+
+// Once another tab has saved, an Undo here would erase its work.
+live saved = storage.slot("campaign", campaign.sample(), on.outside_change: @history.clear())
 
 pub live plan = @saved.value.plan
 pub live entries = @saved.value.entries()
+pub live is_unreadable = @saved.is_unreadable
+pub live can_undo = @history.can_undo()
+pub live can_redo = @history.can_redo()
 
-pub fn change(make_change: pure fn(edit Campaign)) { @saved.change(make_change) }
+pub fn change(make_change: pure fn(edit Campaign)) {
+  @saved.read_again()
+  before = copy @saved.value
+  @saved.change(make_change)
+  if @saved.value != before { @history.record(before) }
+}
+
+pub fn step_back() {
+  @saved.read_again()
+  var current = copy @saved.value
+  if @history.undo(edit current) { @saved.set(current) }
+}
+
+pub fn step_forward() {
+  @saved.read_again()
+  var current = copy @saved.value
+  if @history.redo(edit current) { @saved.set(current) }
+}
 
 pub fn change_clause(id: Int, make_change: pure fn(edit Clause)) {
   change(it => it.plan.change_clause(id, make_change))

@@ -1,0 +1,49 @@
+import test_tabs { css, open_tab }
+import ./office { at_first, enter, open_office, suggested }
+
+with test_tabs
+
+test "Undo and Redo go a change at a time, by button or by key" {
+  tab = open_office()
+  expect tab.is_disabled("Undo") and tab.is_disabled("Redo")
+  enter(tab, "Contribution limit", "900.50")
+  tab.click("Presets")
+  tab.click("Blank page")
+  tab.click("Undo")
+  expect tab.count(css(".clause")) == 4 and tab.value("Contribution limit") == "900.50"
+  tab.press("ctrl+z")
+  expect suggested(tab) == at_first and tab.is_disabled("Undo")
+  tab.press("ctrl+shift+z")
+  expect tab.value("Contribution limit") == "900.50"
+  tab.click("Redo")
+  tab.reload()
+  expect tab.count(css(".clause")) == 0
+}
+
+test "a change that changes nothing isn't a step" {
+  tab = open_office()
+  enter(tab, "Contribution limit", "1,000")
+  expect tab.is_disabled("Undo")
+}
+
+test "two tabs keep each other's changes, and Undo can't erase the other's" {
+  first = open_office()
+  second = open_tab("/")
+  enter(first, "Contribution limit", "900.50")
+  second.click("Remove clause 1")
+  for tab in [first, second] {
+    expect tab.count(css(".clause")) == 3 and tab.value("Contribution limit") == "900.50"
+  }
+
+  expect first.is_disabled("Undo")
+}
+
+test "saved work that breaks a rule isn't used, and the page says so" {
+  tab = open_office()
+  expect tab.count(css(".alert")) == 0
+  text = tab.stored(:local, "campaign") else panic("it was just stored")
+  tab.store(:local, "campaign", text.replace(`"refunded":200.00`, `"refunded":9000.00`))
+  tab.reload()
+  expect tab.has_text(css(".alert"), "couldn't be read")
+  expect tab.value("Contribution limit") == "1500.00"
+}

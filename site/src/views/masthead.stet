@@ -1,0 +1,32 @@
+import icons { Icon }
+import ../desk
+
+pub view Masthead() {
+  <header class="masthead">
+    <Icon name={icons.mail_open}/>
+    <hgroup>
+      <h1>"Three Asks"</h1>
+      <p>"Sensible amounts for every letter, and never a cent past the limit."</p>
+    </hgroup>
+    <div class="row">
+      <button
+        class="ghost icon"
+        aria-label="Undo"
+        data-tip="Undo"
+        disabled={not desk.can_undo}
+        on.click={desk.step_back()}
+      >
+        <Icon name={icons.undo_2}/>
+      </button>
+      <button
+        class="ghost icon"
+        aria-label="Redo"
+        data-tip="Redo"
+        disabled={not desk.can_redo}
+        on.click={desk.step_forward()}
+      >
+        <Icon name={icons.redo_2}/>
+      </button>
+    </div>
+  </header>
+}
