@@ -3,6 +3,7 @@ import storage
 import extra/undo
 import ./rules/campaign { Campaign, Entry }
 import ./rules/clause { Clause }
+import ./rules/spread
 import ./rules/supporter { Gift, Pledge, Supporter }
 
 var history = undo.History<Campaign>.new(max_steps: 100)
@@ -12,6 +13,7 @@ live saved = storage.slot("campaign", campaign.sample(), on.outside_change: @his
 
 pub live plan = @saved.value.plan
 pub live entries = @saved.value.entries()
+pub live totals = spread.totals(@entries)
 pub live is_unreadable = @saved.is_unreadable
 pub live can_undo = @history.can_undo()
 pub live can_redo = @history.can_redo()

@@ -1,5 +1,10 @@
+import browser
 import icons { Icon }
+import widgets/toasts
 import ../desk
+import ../rules/made_up
+import ../rules/mail_merge
+import ../rules/money { usd_text }
 
 pub view Masthead() {
   <header class="masthead">
@@ -9,24 +14,47 @@ pub view Masthead() {
       <p>"Sensible amounts for every letter, and never a cent past the limit."</p>
     </hgroup>
     <div class="row">
-      <button
-        class="ghost icon"
-        aria-label="Undo"
-        data-tip="Undo"
-        disabled={not desk.can_undo}
-        on.click={desk.step_back()}
-      >
-        <Icon name={icons.undo_2}/>
+      <HistoryButtons/>
+      <button class="ghost" on.click={replace_supporters()}>
+        <Icon name={icons.shuffle}/> "New supporters"
       </button>
-      <button
-        class="ghost icon"
-        aria-label="Redo"
-        data-tip="Redo"
-        disabled={not desk.can_redo}
-        on.click={desk.step_forward()}
-      >
-        <Icon name={icons.redo_2}/>
+      <button class="primary" disabled={desk.totals.letters == 0} on.click={download()}>
+        <Icon name={icons.download}/> "Download for mail merge"
       </button>
     </div>
   </header>
+}
+
+view HistoryButtons() {
+  <button
+    class="ghost icon"
+    aria-label="Undo"
+    data-tip="Undo"
+    disabled={not desk.can_undo}
+    on.click={desk.step_back()}
+  >
+    <Icon name={icons.undo_2}/>
+  </button>
+  <button
+    class="ghost icon"
+    aria-label="Redo"
+    data-tip="Redo"
+    disabled={not desk.can_redo}
+    on.click={desk.step_forward()}
+  >
+    <Icon name={icons.redo_2}/>
+  </button>
+}
+
+fn replace_supporters() {
+  supporters = made_up.supporters(Random.below(1_000_000))
+  desk.change(it => it.supporters = supporters)
+}
+
+fn download() {
+  Files.download(
+    File([mail_merge.csv_text(desk.entries, desk.plan.limit)], "suggested-amounts.csv")
+  )
+  letters = desk.totals.letters.with_noun("letter", "letters")
+  toasts.show("The file has {letters}, under a limit of {usd_text(desk.plan.limit)}.")
 }

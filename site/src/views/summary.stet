@@ -5,12 +5,10 @@ import ../rules/suggestion { Outcome }
 import ./amounts { OutcomeMark }
 
 pub view Summary() {
-  live totals = spread.totals(desk.entries)
-
   <dl class="panel summary">
     <div>
       <dt>"Letters to send"</dt> <dd>
-        "{@totals.letters} " <small>"of {desk.entries.size}"</small>
+        "{desk.totals.letters} " <small>"of {desk.entries.size}"</small>
       </dd>
     </div>
     for outcome in [Outcome.trimmed, Outcome.no_room, Outcome.skipped] {
@@ -22,7 +20,9 @@ pub view Summary() {
     }
     <div>
       <dt>"If every letter brought a gift"</dt>
-      <dd>"{dollars_text(@totals.least)} " <small>"to"</small> " {dollars_text(@totals.most)}"</dd>
+      <dd>
+        "{dollars_text(desk.totals.least)} " <small>"to"</small> " {dollars_text(desk.totals.most)}"
+      </dd>
     </div>
   </dl>
 }
