@@ -40,11 +40,6 @@ h1, h2 { font-family: var(--font-heading); font-weight: 700 }
 
 .masthead, .desk > main { width: 100%; max-width: 92rem; margin-inline: auto; padding-inline: clamp(0.75rem, 2vw, 2rem) }
 
-.masthead { display: flex; flex-wrap: wrap; align-items: center; gap: 0.75rem; padding-block: 1.1rem }
-.masthead > svg { width: 2.2rem; height: 2.2rem; color: var(--post-red) }
-.masthead hgroup { flex: 1 1 15rem }
-.masthead h1 { font-size: 1.7rem; line-height: 1.1 }
-
 .desk > main {
   display: grid;
   grid-template-columns: 26.5rem minmax(0, 1fr);
@@ -67,12 +62,14 @@ h1, h2 { font-family: var(--font-heading); font-weight: 700 }
 .panel > header { display: flex; flex-wrap: wrap; align-items: center; gap: 0.5rem }
 .panel h2 { margin: 0; margin-inline-end: auto; font-size: 1.2rem }
 
+.supporters :is(th, td) { padding-inline: 0.4rem }
+
 .hint { margin: 0; color: var(--muted-foreground); font-size: 0.8rem }
 
 input:user-invalid { outline: 2px solid var(--destructive) }
 
 /* Each column scrolls by itself, so the results stay in view while any clause is changed. */
-@media screen and (width >= 62rem) and (height >= 34rem) {
+@media screen and (width >= 72rem) and (height >= 34rem) {
   .desk { display: grid; grid-template-rows: auto auto minmax(0, 1fr); height: 100dvh }
   .desk > main { grid-template-rows: minmax(0, 1fr); align-items: stretch; padding-bottom: 0 }
 
@@ -85,6 +82,9 @@ input:user-invalid { outline: 2px solid var(--destructive) }
   }
 }
 
-@media (width < 62rem) {
-  .desk > main { grid-template-columns: minmax(0, 1fr) }
+/* In one column, the totals and the chart come straight after the limit. */
+@media (width < 72rem) {
+  .desk > main { grid-template-columns: minmax(0, 1fr); gap: 1rem }
+  .rules, .results { display: contents }
+  .rules > :is(.alert, .limit), .results > :not(.supporters) { order: -1 }
 }

@@ -13,9 +13,9 @@ test "the table shows each supporter's gifts, pledges, room and amounts" {
   tab = open_office()
   expect tab.texts(css(".supporters tbody td")).chunks(6).map(cells => cells.join(" | ")) == [
     "Maya Okafor | $460.50 | $120 | $419.50 | $150 $250 $350 | Trimmed to fit",
-    "Noor Haddad | $0 | $0 | $1,000 | $10 $15 $20 | As the clauses say",
-    "Olga Park | $60 | $0 | $940 | $25 $50 $100 | As the clauses say",
-    "Pat Dunne | $0 | $1,100 | −$100 | No letter | No room",
+    "Noor Haddad | $0 | $0 | $1,000 | $10 $15 $20 | All three fit",
+    "Olga Park | $60 | $0 | $940 | $25 $50 $100 | All three fit",
+    "Pat Dunne | $0 | $1,100 | −$100 | No letter | Nothing fits",
     "Quinn Ito | $40 | $0 | $960 | No letter | Skipped",
     "Ravi Gill | $880 | $0 | $120 | $100 | Trimmed to fit",
   ]
@@ -43,5 +43,20 @@ test "a limit that isn't an amount changes nothing" {
     tab.press("tab")
     expect suggested(tab) == at_first
     expect tab.value("Contribution limit") == "1000.00"
+  }
+}
+
+test "the page, its table and a sheet fit a phone and a small laptop" {
+  set_time_limit(120s)
+  tab = open_office()
+  for width in [360, 800, 1180] {
+    tab.resize(width, 800)
+    expect not tab.overflows_horizontally(css("html"))
+    expect tab.bounding_box(css(".supporters table")).width
+      < tab.bounding_box(css(".supporters")).width - 30.0
+    tab.click("Maya Okafor")
+    tab.click("Gifts and pledges")
+    expect not tab.overflows_horizontally(css("dialog"))
+    tab.click("Close")
   }
 }

@@ -15,9 +15,9 @@ pub data Suggestion {
 }
 
 pub table Outcome | label: Str {
-  in_full         | "As the clauses say"
+  in_full         | "All three fit"
   trimmed         | "Trimmed to fit"
-  no_room         | "No room"
+  no_room         | "Nothing fits"
   skipped         | "Skipped"
 }
 

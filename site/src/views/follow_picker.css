@@ -10,4 +10,5 @@
 
 p { flex-basis: 100%; margin: 0 }
 button { font-weight: 700 }
-.following :global(input) { flex: 1 1 7rem; width: 7rem; height: 1.8rem; min-height: 0 }
+.following > :global(:nth-child(3)) { flex: 1 1 7rem; min-width: 0 }
+.following :global(input) { width: 100%; height: 1.8rem; min-height: 0 }

@@ -20,5 +20,5 @@
 @media (width < 40rem) {
   .bars { gap: 1px; padding-inline: 6% }
   .bar small { font-size: 0.55rem }
-  .range { font-size: 0.65rem }
+  .range { padding-inline: 2px; font-size: 0.65rem }
 }

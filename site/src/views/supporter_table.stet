@@ -36,14 +36,15 @@ fn row_for(entry: Entry) -> Row {
 
 const columns = [
   column("name", "Supporter"),
-  column("kept", "Net gifts", searchable: false),
-  column("pledged", "Pledged", searchable: false),
+  column("kept", "Net gifts", cell_class: "wide-only", searchable: false),
+  column("pledged", "Pledged", cell_class: "wide-only", searchable: false),
   column("room", "Room left", searchable: false),
   column("highest", "Suggested", searchable: false),
   column(
     "outcome",
     "Outcome",
     options: Outcome.all.map(it => FilterOption { value: it.name, label: it.label }),
+    cell_class: "card-top",
     searchable: false,
   ),
 ]
@@ -76,7 +77,6 @@ pub view SupporterTable(edit band: Band?) {
       table={@table}
       label="Suggested amounts"
       empty="Nobody is asked for an amount in this range."
-      class="in-pane"
     >
       view cell(row, field) { <Cell row={row} field={field}/> }
     </data_table.Table>
