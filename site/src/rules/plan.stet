@@ -25,15 +25,16 @@ table stage(action: Action) -> Int {
   :round(_)                      => 4
 }
 
+pub fn Plan.next_clause_id(self) -> Int { (@clauses.map(clause => clause.id).max() else 0) + 1 }
+
 // Puts the clause before those that usually follow it, since a start at the very end would undo all
 // the others.
 pub fn Plan.add_clause(edit self, action: Action, audience: Audience) {
-  id = (@clauses.map(clause => clause.id).max() else 0) + 1
   place = @clauses
       .find_last_where(clause => stage(clause.action) <= stage(action))
       .map(at => at + 1)
     else 0
-  @clauses.insert(place, Clause { id, action, audience })
+  @clauses.insert(place, Clause { id: @next_clause_id(), action, audience })
 }
 
 pub fn Plan.remove_clause(edit self, id: Int) { @clauses.retain(clause => clause.id != id) }

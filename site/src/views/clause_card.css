@@ -1,4 +1,4 @@
-.clause { position: relative; display: grid; flex: 1; gap: 0.25rem; min-width: 0 }
+.clause { position: relative; display: grid; flex: 1; gap: 0.25rem; min-width: 0; outline: none }
 .clause > :global(.sentence:first-child) { padding-inline-end: 1.6rem }
 .off :global(b) { color: var(--muted-foreground); text-decoration: line-through }
 

@@ -10,7 +10,14 @@ pub view ClauseCard(clause: Clause) {
   number = place + 1
   id = clause.id
 
-  <div class="clause" class.off={not clause.is_on} role="group" aria-label="Clause {number}">
+  <div
+    id="clause-{id}"
+    tabindex="-1"
+    class="clause"
+    class.off={not clause.is_on}
+    role="group"
+    aria-label="Clause {number}"
+  >
     <ActionFields
       action={clause.action}
       number={number}

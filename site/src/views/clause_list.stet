@@ -46,15 +46,18 @@ pub view ClauseList() {
   </section>
 }
 
+// The new clause may land out of sight, so it's given the focus.
+fn add(choice: NewClause) {
+  id = desk.plan.next_clause_id()
+  desk.change(it => it.plan.add_clause(choice.action, choice.audience))
+  Window.focus("clause-{id}")
+}
+
 view AddMenu() {
   <menus.Menu class="small">
     view label() { <Icon name={icons.plus}/> "Add a clause" }
     for choice in NewClause.all {
-      <menus.MenuItem
-        on.click={desk.change(it => it.plan.add_clause(choice.action, choice.audience))}
-      >
-        {choice.label}
-      </menus.MenuItem>
+      <menus.MenuItem on.click={add(choice)}>{choice.label}</menus.MenuItem>
     }
   </menus.Menu>
 }

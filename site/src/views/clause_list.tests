@@ -47,6 +47,7 @@ test "a clause is added, switched off and removed" {
   tab = open_office()
   tab.click("Add a clause")
   tab.click("Scale up or down")
+  expect tab.is_focused("Clause 3")
   enter(tab, "Percent in clause 3", "200")
   expect suggested(tab)[2] == "$50 $100 $200"
   tab.click("Use clause 3")

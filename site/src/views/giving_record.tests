@@ -30,6 +30,8 @@ test "removing a gift or a pledge frees just its own room" {
   expect room(tab) == "$439.50"
   tab.click("Remove gift 4")
   expect room(tab) == "$540" and card(tab) == "$150 $250 $500"
+  tab.click("Undo")
+  expect room(tab) == "$439.50"
 }
 
 test "a refund gives room back, but can't be more than its gift" {

@@ -26,11 +26,13 @@ pub view LimitChart() {
   </p>
 }
 
+// A click here is a shortcut for the mouse. The table opens the same sheet from the keyboard.
 view Tower(entry: Entry, top: Usd) {
   person = entry.supporter
 
   <div
     class="tower"
+    role="presentation"
     data-tip="{person.name}: {usd_text(entry.suggestion.room)} of room"
     on.click={desk.open_sheet(person.id)}
   >

@@ -5,6 +5,7 @@ import ../desk
 import ../rules/made_up
 import ../rules/mail_merge
 import ../rules/money { usd_text }
+import ./history_buttons { HistoryButtons }
 
 pub view Masthead() {
   <header class="masthead">
@@ -23,27 +24,6 @@ pub view Masthead() {
       </button>
     </div>
   </header>
-}
-
-view HistoryButtons() {
-  <button
-    class="ghost icon"
-    aria-label="Undo"
-    data-tip="Undo"
-    disabled={not desk.can_undo}
-    on.click={desk.step_back()}
-  >
-    <Icon name={icons.undo_2}/>
-  </button>
-  <button
-    class="ghost icon"
-    aria-label="Redo"
-    data-tip="Redo"
-    disabled={not desk.can_redo}
-    on.click={desk.step_forward()}
-  >
-    <Icon name={icons.redo_2}/>
-  </button>
 }
 
 fn replace_supporters() {

@@ -4,8 +4,8 @@
 section, .detail { gap: 0.6rem }
 .detail { margin: 0; padding: 0.3rem 0 0 }
 
-header { display: flex; align-items: center; gap: 1rem }
-header button { margin-inline-start: auto }
+header { display: flex; flex-wrap: wrap; align-items: center; gap: 0.2rem 1rem }
+.buttons { display: flex; margin-inline-start: auto }
 h2 { margin: 0; font-size: 1.6rem }
 h3 { margin: 0; font: 700 1.1rem var(--font-heading) }
 
@@ -40,3 +40,7 @@ h3 { margin: 0; font: 700 1.1rem var(--font-heading) }
 .steps .idle { border-color: var(--border); color: var(--muted-foreground) }
 .steps li:last-child { border-color: var(--post-red) }
 .steps li:last-child b { font-weight: 700 }
+
+@media (width < 40rem) {
+  header :global(.status) { flex-basis: 100%; order: 1 }
+}

@@ -8,6 +8,7 @@ import ../rules/money { dollars_text, usd_text }
 import ../rules/working
 import ./amounts { OutcomeMark }
 import ./giving_record { GivingRecord }
+import ./history_buttons { HistoryButtons }
 import ./room_ledger { RoomLedger }
 
 pub view SupporterSheet(entry: Entry) {
@@ -21,9 +22,12 @@ pub view SupporterSheet(entry: Entry) {
       <header>
         <h2>{entry.supporter.name}</h2>
         <OutcomeMark outcome={entry.suggestion.outcome()}/>
-        <button class="ghost icon" aria-label="Close" on.click={desk.close_sheet()}>
-          <Icon name={icons.x}/>
-        </button>
+        <div class="buttons">
+          <HistoryButtons/>
+          <button class="ghost icon" aria-label="Close" autofocus on.click={desk.close_sheet()}>
+            <Icon name={icons.x}/>
+          </button>
+        </div>
       </header>
       if not entry.suggestion.amounts.is_empty() { <ReplyCard amounts={entry.suggestion.amounts}/> }
       <section>
