@@ -1,4 +1,4 @@
-import test_tabs { css, open_tab }
+import test_tabs { becomes_true, css, open_tab }
 import ./office { at_first, enter, open_office, suggested }
 
 with test_tabs
@@ -59,4 +59,23 @@ test "the page, its table and a sheet fit a phone and a small laptop" {
     expect not tab.overflows_horizontally(css("dialog"))
     tab.click("Close")
   }
+}
+
+test "the table is sorted, searched and filtered" {
+  set_time_limit(120s)
+  tab = open_office()
+  tab.click("Room left")
+  expect tab.texts(css(".row-link"))
+    == ["Pat Dunne", "Ravi Gill", "Maya Okafor", "Olga Park", "Quinn Ito", "Noor Haddad"]
+  tab.click("Filter by Outcome")
+  tab.click("Trimmed to fit")
+  tab.press("escape")
+  expect tab.texts(css(".row-link")) == ["Ravi Gill", "Maya Okafor"]
+  tab.type("Find a supporter", "oka")
+  expect becomes_true(2s, () => suggested(tab) == [at_first[0]])
+}
+
+test "clicking and typing at random never breaks the page" {
+  set_time_limit(180s)
+  open_office().run_random_steps(80)
 }
