@@ -20,6 +20,12 @@ fn nearest_dollar(amount: Usd) -> Int { whole_dollars(amount + 0.50) }
 pub fn separate(draft: Draft, smallest: Dollars, figures: Figures) -> List<Int> {
   claim result.size == 3 and is_rising(result) and result[0] >= smallest
 
+  // Whole dollars that already rise are left alone.
+  claim if smallest * 100 <= draft[0].units < draft[1].units < draft[2].units
+      and draft.all(amount => amount.units % 100 == 0) {
+    every at in 0..3 { result[at] * 100 == draft[at].units }
+  }
+
   sorted = draft.map(nearest_dollar).sorted()
   low = max(sorted[0], smallest)
   middle = if sorted[1] > low { sorted[1] } else { figures.above(low) }
