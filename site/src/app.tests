@@ -79,3 +79,10 @@ test "clicking and typing at random never breaks the page" {
   set_time_limit(180s)
   open_office().run_random_steps(80)
 }
+
+test "the suggested amounts sort by the largest, and those with no letter go last" {
+  tab = open_office()
+  tab.click("Suggested")
+  expect suggested(tab)
+    == ["$10 $15 $20", "$25 $50 $100", "$100", "$150 $250 $350", "No letter", "No letter"]
+}

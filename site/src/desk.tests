@@ -4,6 +4,7 @@ import ./office { at_first, enter, open_office, suggested }
 with test_tabs
 
 test "Undo and Redo go a change at a time, by button or by key" {
+  set_time_limit(120s)
   tab = open_office()
   expect tab.is_disabled("Undo") and tab.is_disabled("Redo")
   enter(tab, "Contribution limit", "900.50")

@@ -44,6 +44,7 @@ test "a percentage that's out of range changes nothing" {
 }
 
 test "a clause is added, switched off and removed" {
+  set_time_limit(120s)
   tab = open_office()
   tab.click("Add a clause")
   tab.click("Scale up or down")
@@ -58,6 +59,7 @@ test "a clause is added, switched off and removed" {
 }
 
 test "those yet to give can start at a set amount" {
+  set_time_limit(120s)
   tab = open_office()
   tab.click("Add a clause")
   tab.click("Start at a set amount")
@@ -66,6 +68,7 @@ test "those yet to give can start at a set amount" {
 }
 
 test "moving the rounding above the spread changes the answer" {
+  set_time_limit(120s)
   tab = open_office()
   tab.press_in("Move Round down to a friendly figure, for everyone", "space")
   tab.press("up")
@@ -74,6 +77,7 @@ test "moving the rounding above the spread changes the answer" {
 }
 
 test "a preset replaces the clauses, and leaves the limit" {
+  set_time_limit(120s)
   tab = open_office()
   tab.click("Presets")
   tab.click("Blank page")

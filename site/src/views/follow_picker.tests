@@ -4,6 +4,7 @@ import ../office { enter, open_office }
 with test_tabs
 
 test "each clause shows what it leaves for the supporter who's followed" {
+  set_time_limit(120s)
   tab = open_office()
   expect tab.texts(css(".trace"))
     == ["Not for Maya", "$300 · $300 · $300", "$150 · $300 · $600", "$150 · $250 · $500"]

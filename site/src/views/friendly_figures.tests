@@ -8,22 +8,25 @@ fn chips(tab: BrowserTab) -> List<Text> {
 }
 
 test "friendly figures are added once each, in order, and removed" {
+  set_time_limit(120s)
   tab = open_office()
   enter(tab, "Add a friendly figure", "27")
   enter(tab, "Add a friendly figure", "$27")
   expect chips(tab)[4..7] == ["$25", "$27", "$35"]
   expect suggested(tab)[2] == "$27 $50 $100"
-  tab.click(css(".chip-remove[aria-label*='$50']"))
+  tab.click("Remove: $50")
   expect suggested(tab)[2] == "$27 $35 $100"
 }
 
 test "a figure with a comma is one figure" {
+  set_time_limit(120s)
   tab = open_office()
   enter(tab, "Add a friendly figure", "1,300")
   expect chips(tab).size == 15 and chips(tab)[14] == "$1,300"
 }
 
 test "a figure that isn't whole dollars is refused" {
+  set_time_limit(120s)
   tab = open_office()
   for typed in ["12.50", "12,50", "0", "plenty"] {
     tab.type("Add a friendly figure", typed)

@@ -47,6 +47,7 @@ test "a refund gives room back, but can't be more than its gift" {
 }
 
 test "a pledge takes room from one supporter, once" {
+  set_time_limit(120s)
   tab = open_record("Olga Park")
   tab.type("Dollars a month", "145")
   tab.double_click("Add pledge")

@@ -1,5 +1,5 @@
 import test_tabs { BrowserTab, css }
-import ../office { open_office }
+import ../office { enter, open_office }
 
 with test_tabs
 
@@ -50,4 +50,17 @@ test "the working stops at a skip, and another sheet can be opened after it" {
   expect tab.is_visible(
     "$350, $750 and $1,500 don't fit in the $120 that's left, so $100 is offered instead."
   )
+}
+
+test "the working says why nothing took a lost amount's place" {
+  tab = open_office()
+  enter(tab, "Contribution limit", "120")
+  tab.click("Olga Park")
+  expect tab.is_visible(
+    "$100 doesn't fit in the $60 that's left, and there's no other figure to offer."
+  )
+  tab.click("Close")
+  tab.type("When an amount doesn't fit", "Just leave it out")
+  tab.click("Olga Park")
+  expect tab.is_visible("$100 doesn't fit in the $60 that's left.")
 }
