@@ -91,9 +91,9 @@ view GiftForm(id: Int) {
   }
 
   <form on.submit={add()}>
-    <label>"Gift in dollars" <input inputmode="decimal" required value={edit @amount}/></label>
-    <label>"Days ago" <input inputmode="numeric" required value={edit @days_ago}/></label>
-    <button>"Add gift"</button>
+    <label>"Gift in dollars" <input inputmode="decimal" value={edit @amount}/></label>
+    <label>"Days ago" <input inputmode="numeric" value={edit @days_ago}/></label>
+    <button disabled={@amount is none or @days_ago is none}>"Add gift"</button>
   </form>
 }
 
@@ -108,8 +108,8 @@ view PledgeForm(id: Int) {
   }
 
   <form on.submit={add()}>
-    <label>"Dollars a month" <input inputmode="decimal" required value={edit @monthly}/></label>
-    <label>"Payments" <input inputmode="numeric" required value={edit @payments_left}/></label>
-    <button>"Add pledge"</button>
+    <label>"Dollars a month" <input inputmode="decimal" value={edit @monthly}/></label>
+    <label>"Payments" <input inputmode="numeric" value={edit @payments_left}/></label>
+    <button disabled={@monthly is none or @payments_left is none}>"Add pledge"</button>
   </form>
 }

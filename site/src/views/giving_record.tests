@@ -69,11 +69,10 @@ test "an old gift raises the amounts, and one today stops the letter" {
 
 test "a half-filled form adds nothing, and isn't carried to the next supporter" {
   tab = open_record("Noor Haddad")
-  tab.click("Add gift")
+  expect tab.is_disabled("Add gift") and tab.is_disabled("Add pledge")
   tab.type("Gift in dollars", "50")
-  tab.type("Days ago", "")
-  tab.click("Add gift")
-  expect room(tab) == "$1,000"
+  enter(tab, "Days ago", "")
+  expect tab.is_disabled("Add gift") and room(tab) == "$1,000"
   tab.click("Close")
   tab.click("Olga Park")
   tab.click("Gifts and pledges")
