@@ -48,11 +48,29 @@ pub fn Supporter.kept_gifts(self) -> List<Gift> {
   @gifts.filter(gift => gift.refunded < gift.amount)
 }
 
+// The claims use this in place of `Gift.kept`, so that a slip there can't change them too.
+pub spec fn cents_kept(gift: Gift) -> Int { gift.amount.units - gift.refunded.units }
+
+// Whether the gift at this place counts, and any that's newer, or listed before it on the same day,
+// was refunded in full.
+spec fn is_latest(gifts: [Gift], place: Int) -> Bool {
+  require 0 <= place < gifts.size
+
+  day = gifts[place].days_ago
+  cents_kept(gifts[place]) > 0 and every at, other in gifts {
+    if other.days_ago < day or (other.days_ago == day and at < place) { cents_kept(other) == 0 }
+  }
+}
+
 // Of two gifts on one day, the latest is the one that's listed first.
 pub fn Supporter.latest_gift(self) -> Gift? {
   claim (result is none) == @kept_gifts().is_empty()
   claim if result is some(latest) {
     @kept_gifts().has(latest) and every gift in @kept_gifts() { latest.days_ago <= gift.days_ago }
+  }
+
+  claim if result is some(latest) {
+    any at, gift in @gifts { gift == latest and is_latest(@gifts, at) }
   }
 
   @kept_gifts().min_by(gift => gift.days_ago)
@@ -66,12 +84,58 @@ pub fn Supporter.gift_size(self, basis: Basis) -> Usd? {
     size > 0 and any gift in @gifts { size == gift.amount - gift.refunded }
   }
 
-  sizes = @kept_gifts().map(gift => gift.kept()).sorted()
+  claim if basis == :latest and result is some(size) {
+    any at, gift in @gifts { is_latest(@gifts, at) and size.units == cents_kept(gift) }
+  }
+
+  claim if basis == :largest and result is some(size) {
+    every gift in @gifts { cents_kept(gift) <= size.units }
+  }
+
+  claim if basis == :typical and result is some(size) { is_typical(@gifts, size) }
+
   match basis {
     :latest => @latest_gift()?.kept()
-    :largest => sizes.last()
-    :typical => sizes.get((sizes.size - 1) / 2)
+    :largest => @kept_sizes().last()
+    :typical => @typical_size()
   }
+}
+
+fn Supporter.kept_sizes(self) -> List<Usd> { @kept_gifts().map(gift => gift.kept()).sorted() }
+
+// Of the gifts that count, fewer than half are smaller than this, and at most half are larger.
+spec fn is_typical(gifts: [Gift], size: Usd) -> Bool {
+  counted = gifts.count(gift => cents_kept(gift) > 0)
+  smaller = gifts.count(gift => 0 < cents_kept(gift) < size.units)
+  larger = gifts.count(gift => cents_kept(gift) > size.units)
+  2 * smaller < counted and 2 * larger <= counted
+}
+
+fn Supporter.typical_size(self) -> Usd? {
+  claim if result is some(size) { is_typical(@gifts, size) }
+
+  sizes = @kept_sizes()
+  place = (sizes.size - 1) / 2
+  middle = try sizes.get(place)
+
+  prove sizes.size == @gifts.count(gift => cents_kept(gift) > 0)
+  prove sizes.count(size => size < middle)
+    == @gifts.count(gift => 0 < cents_kept(gift) < middle.units)
+  prove sizes.count(size => size > middle) == @gifts.count(gift => cents_kept(gift) > middle.units)
+  proof place_is_rank(sizes, place)
+  middle
+}
+
+// In a sorted list, whatever is smaller than an item comes before it, and whatever is larger after.
+proof fn place_is_rank(sizes: [Usd], place: Int) {
+  require 0 <= place < sizes.size
+  require every size in sizes[..place] { size <= sizes[place] }
+  require every size in sizes[place..] { size >= sizes[place] }
+  claim sizes.count(size => size < sizes[place]) <= place
+  claim sizes.count(size => size > sizes[place]) < sizes.size - place
+
+  count_join(sizes[..place], sizes[place..], size => size < sizes[place])
+  count_join(sizes[..place + 1], sizes[place + 1..], size => size > sizes[place])
 }
 
 // The gift goes before any others of its day, and so is the latest of them.

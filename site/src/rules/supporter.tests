@@ -26,3 +26,16 @@ test "someone with no gift, or only a refunded one, has none to start from" (bas
   expect newcomer().gift_size(basis) is none
   expect refunded.gift_size(basis) is none
 }
+
+test "equal gifts each count toward the typical one" {
+  expect giver([500, 10, 90, 10, 10]).gift_size(:typical) == 10
+  expect giver([90, 10, 90, 20, 90]).gift_size(:typical) == 90
+}
+
+test "a gift that's added on the day of the latest takes its place, and an older one doesn't" {
+  var person = maya()
+  person.add_gift(Gift { days_ago: 41, amount: 7 })
+  expect person.gift_size(:latest) == 60
+  person.add_gift(Gift { days_ago: 40, amount: 8 })
+  expect person.gift_size(:latest) == 8 and person.room(1000) == 404.50
+}
