@@ -2,7 +2,7 @@
 import ./asks { Draft }
 import ./figures { Figures, Rounding }
 import ./money { Dollars, Usd, dollars_text }
-import ./supporter { Basis, DaysAgo, Supporter }
+import ./supporter { Basis, DaysAgo, Supporter, cents_kept }
 
 // Scaling stops here, far above any limit, so that no run of clauses can overflow.
 const most_scaled: Usd = 1_000_000_000
@@ -32,7 +32,34 @@ pub data Clause { key id: Int, action: Action, audience: Audience = :everyone, i
 // What a clause did for one supporter.
 pub type Effect = switched_off | not_for_them | no_gift_to_use | skipped | amounts(Draft)
 
+// Who's in each group. It reads the supporter's record directly, and shares no helper with the
+// code.
+pub spec fn is_member(audience: Audience, supporter: Supporter) -> Bool {
+  gifts = supporter.gifts
+  times_given = gifts.count(gift => cents_kept(gift) > 0)
+  match audience {
+    :everyone => true
+    :recent(days) => any gift in gifts { cents_kept(gift) > 0 and gift.days_ago <= days }
+    :lapsed(days) => times_given > 0
+      and every gift in gifts { cents_kept(gift) == 0 or gift.days_ago > days }
+    :no_gift => times_given == 0
+    :one_gift => times_given == 1
+    :repeat => times_given >= 2
+    :pledging => supporter.pledges.size > 0
+    :major(least) => any gift in gifts { cents_kept(gift) >= least * 100 }
+  }
+}
+
+// A plan with a clause for each of three such groups misses nobody, and treats nobody twice.
+pub proof fn groups_leave_no_gap(supporter: Supporter, days: DaysAgo) {
+  claim [Audience.no_gift, :recent(days), :lapsed(days)].count(group => is_member(group, supporter))
+    == 1
+  claim [Audience.no_gift, :one_gift, :repeat].count(group => is_member(group, supporter)) == 1
+}
+
 pub fn Audience.includes(self, supporter: Supporter) -> Bool {
+  claim result == is_member(self, supporter)
+
   gifts = supporter.kept_gifts()
   match self {
     :everyone => true

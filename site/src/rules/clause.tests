@@ -1,4 +1,5 @@
 import ./people { giver, maya, newcomer }
+import ./supporter { Gift }
 
 fn effect_of(action: Action, person: Supporter, audience: Audience = :everyone) -> Effect {
   Clause { id: 1, action, audience }.effect([10, 33.33, 80], person, Figures {
@@ -44,6 +45,17 @@ test "the other audiences" {
   expect everyone.map(it => Audience.pledging.includes(it)) == [false, false, false, true]
   expect everyone.map(it => Audience.major(300).includes(it)) == [false, true, false, true]
   expect everyone.map(it => Audience.major(301).includes(it)) == [false, true, false, false]
+}
+
+test "a refund can take someone out of a group" {
+  gifts: List<Gift> = [
+    Gift { days_ago: 5, amount: 900, refunded: 900 },
+    Gift { days_ago: 9, amount: 250, refunded: 0.01 },
+  ]
+  person = Supporter { ..newcomer(), gifts }
+  expect Audience.one_gift.includes(person) and not Audience.repeat.includes(person)
+  expect Audience.major(249).includes(person) and not Audience.major(250).includes(person)
+  expect Audience.no_gift.includes(Supporter { ..newcomer(), gifts: gifts[..1] })
 }
 
 test "scaling again and again doesn't overflow" {

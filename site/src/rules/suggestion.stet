@@ -1,6 +1,6 @@
 // Runs a plan for one supporter. Every amount that the page shows or exports comes from `suggest`.
 import ./asks { Draft, fit, is_rising, separate }
-import ./clause { Effect }
+import ./clause { Effect, is_member }
 import ./money { Usd }
 import ./plan { Plan }
 import ./supporter { Supporter, cents_counted }
@@ -23,7 +23,7 @@ pub table Outcome | label: Str {
 
 spec fn is_skipped(plan: Plan, supporter: Supporter) -> Bool {
   any clause in plan.clauses {
-    clause.is_on and clause.action is :skip and clause.audience.includes(supporter)
+    clause.is_on and clause.action is :skip and is_member(clause.audience, supporter)
   }
 }
 
