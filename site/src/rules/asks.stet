@@ -3,8 +3,11 @@
 import ./figures { Figures }
 import ./money { Dollars, Usd, whole_dollars }
 
+// No clause takes an amount below zero, or past where scaling stops.
+pub type DraftAmount = Usd where 0 <= it <= 1_000_000_000
+
 // The three amounts as the clauses have them. They may be equal, or out of order.
-pub type Draft = [Usd; 3]
+pub type Draft = [DraftAmount; 3]
 
 // What takes the place of amounts that don't fit.
 pub type Fallback = friendly | all_room | nothing

@@ -1,5 +1,5 @@
 // A clause does one thing to the three amounts of the supporters that it's for.
-import ./asks { Draft }
+import ./asks { Draft, DraftAmount }
 import ./figures { Figures, Rounding }
 import ./money { Dollars, Usd, dollars_text }
 import ./supporter { Basis, DaysAgo, Supporter, cents_kept }
@@ -73,7 +73,57 @@ pub fn Audience.includes(self, supporter: Supporter) -> Bool {
   }
 }
 
+// Whether `after` is that percentage of `before`, to the nearest cent. Half a cent goes up, and
+// anything over $1,000,000,000 stops there.
+spec fn is_scaled(before: Usd, percent: Int, after: Usd) -> Bool {
+  exact = min(before.units * percent, 1_000_000_000 * 100 * 100)
+  -50 < after.units * 100 - exact <= 50
+}
+
+// Whether the action turns `before` into `after`. The claims on `gift_size` and `round` say just
+// what those two return.
+spec fn is_done(
+  action: Action,
+  before: Draft,
+  after: Draft,
+  supporter: Supporter,
+  figures: Figures,
+) -> Bool {
+  every at in 0..3 {
+    match action {
+      :start_from(basis) => supporter.gift_size(basis) == after[at]
+      :start_at(dollars) => after[at].units == dollars * 100
+      :scale(percent) => is_scaled(before[at], percent, after[at])
+      :spread(percents) => is_scaled(before[at], percents[at], after[at])
+      :round(rounding) => after[at].units == figures.round(before[at], rounding) * 100
+      :skip => false
+    }
+  }
+}
+
+// Whether this is what the clause should do for a supporter whose amounts are `before`.
+pub spec fn is_effect(
+  effect: Effect,
+  clause: Clause,
+  before: Draft,
+  supporter: Supporter,
+  figures: Figures,
+) -> Bool {
+  applies = clause.is_on and is_member(clause.audience, supporter)
+  match effect {
+    :switched_off => not clause.is_on
+    :not_for_them => clause.is_on and not applies
+    :no_gift_to_use =>
+      applies and clause.action is :start_from(_) and is_member(:no_gift, supporter)
+    :skipped => applies and clause.action is :skip
+    :amounts(after) => applies and is_done(clause.action, before, after, supporter, figures)
+  }
+}
+
 pub fn Clause.effect(self, draft: Draft, supporter: Supporter, figures: Figures) -> Effect {
+  claim is_effect(result, self, draft, supporter, figures)
+  claim never panics
+
   if not @is_on { return :switched_off }
   if not @audience.includes(supporter) { return :not_for_them }
 
@@ -90,9 +140,13 @@ pub fn Clause.effect(self, draft: Draft, supporter: Supporter, figures: Figures)
   }
 }
 
-fn draft_by(amount_at: fn(Int) -> Usd) -> Draft { [amount_at(0), amount_at(1), amount_at(2)] }
+fn draft_by(amount_at: fn(Int) -> DraftAmount) -> Draft {
+  [amount_at(0), amount_at(1), amount_at(2)]
+}
 
-fn scaled(amount: Usd, percent: Percent) -> Usd {
+fn scaled(amount: DraftAmount, percent: Percent) -> DraftAmount {
+  claim is_scaled(amount, percent, result)
+
   min((amount * percent).div(100, :half_up), most_scaled)
 }
 

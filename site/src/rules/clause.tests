@@ -18,6 +18,10 @@ test "scaling is to the nearest cent" {
   expect effect_of(:spread([50, 110, 200]), maya()) == :amounts([5, 36.66, 160])
 }
 
+test "half a cent goes up" {
+  expect scaled(0.01, 50) == 0.01 and scaled(0.05, 50) == 0.03 and scaled(0.01, 49) == 0
+}
+
 test "each amount is rounded by itself" {
   expect effect_of(:round(:up), maya()) == :amounts([25, 50, 100])
   expect effect_of(:round(:down), maya()) == :amounts([0, 25, 50])
