@@ -1,6 +1,6 @@
 // The last two steps, which no clause can get around. The first makes three amounts distinct and
 // rising, and the second fits them into a supporter's room.
-import ./figures { Figures }
+import ./figures { Figures, is_friendly }
 import ./money { Dollars, Usd, whole_dollars }
 
 // No clause takes an amount below zero, or past where scaling stops.
@@ -16,12 +16,38 @@ pub spec fn is_rising(amounts: [Int]) -> Bool {
   every later in 1..amounts.size { amounts[later - 1] < amounts[later] }
 }
 
+// Whether `placed` is where an amount belongs. It stays if it's above the one before it, and
+// otherwise goes to the first friendly figure that is.
+spec fn is_placed(placed: Int, amount: Int, before: Int, figures: Figures) -> Bool {
+  if amount > before { return placed == amount }
+  placed > before
+    and is_friendly(figures, placed)
+    and every passed in before + 1..placed { not is_friendly(figures, passed) }
+}
+
+// Whether `wanted` is the draft, to the nearest dollar and in order, with no amount moved further
+// than it has to be. Only one list is.
+pub spec fn is_separated(wanted: [Int], draft: Draft, smallest: Int, figures: Figures) -> Bool {
+  first = (draft[0].units + 50) / 100
+  second = (draft[1].units + 50) / 100
+  third = (draft[2].units + 50) / 100
+  low = min(first, min(second, third))
+  high = max(first, max(second, third))
+  middle = first + second + third - low - high
+  wanted.size == 3
+    and wanted[0] == max(low, smallest)
+    and is_placed(wanted[1], middle, wanted[0], figures)
+    and is_placed(wanted[2], high, wanted[1], figures)
+}
+
 fn nearest_dollar(amount: Usd) -> Int { whole_dollars(amount + 0.50) }
 
 // Puts the amounts in order, in whole dollars. One that isn't above the one before it moves up to
 // the next friendly figure, so a tie never costs a letter one of its amounts.
 pub fn separate(draft: Draft, smallest: Dollars, figures: Figures) -> List<Int> {
   claim result.size == 3 and is_rising(result) and result[0] >= smallest
+  claim is_separated(result, draft, smallest, figures)
+  claim never panics
 
   // Whole dollars that already rise are left alone.
   claim if smallest * 100 <= draft[0].units < draft[1].units < draft[2].units

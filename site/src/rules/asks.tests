@@ -10,6 +10,11 @@ test "a tie moves up to the next friendly figure, and may push the next amount a
   expect separate([250, 250, 250], 5, listed) == [250, 500, 1000]
 }
 
+test "amounts that differ only in cents tie, and an unfriendly one stays if it's first" {
+  expect separate([26.49, 25.50, 26], 5, listed) == [26, 50, 100]
+  expect separate([26, 26, 26], 5, Figures { listed: [] }) == [26, 500, 1000]
+}
+
 test "nothing is under the smallest amount" {
   expect separate([0, 3, 40], 7, listed) == [7, 10, 40]
 }
