@@ -62,6 +62,43 @@ pub fn separate(draft: Draft, smallest: Dollars, figures: Figures) -> List<Int> 
   [low, middle, high]
 }
 
+// Whether the fallback could ask for this sum, in this much room.
+pub spec fn can_offer(
+  dollars: Int,
+  cents_left: Int,
+  smallest: Int,
+  figures: Figures,
+  fallback: Fallback,
+) -> Bool {
+  smallest <= dollars and dollars * 100 <= cents_left and match fallback {
+    :friendly => is_friendly(figures, dollars)
+    :all_room => true
+    :nothing => false
+  }
+}
+
+// Whether `amounts` is what's left of `wanted` in this much room. Those that fit stay. If any
+// doesn't, the largest sum that can be offered follows them, provided that it's above them.
+pub spec fn is_fitted(
+  amounts: [Int],
+  wanted: [Int],
+  cents_left: Int,
+  smallest: Int,
+  figures: Figures,
+  fallback: Fallback,
+) -> Bool {
+  kept = wanted.filter(amount => amount * 100 <= cents_left)
+  if kept.size == wanted.size { return amounts == wanted }
+
+  top = amounts.last() else 0
+  is_replaced = amounts == kept + [top]
+    and top > (kept.last() else 0)
+    and can_offer(top, cents_left, smallest, figures, fallback)
+  (amounts == kept or is_replaced) and every dollars: Int {
+    if can_offer(dollars, cents_left, smallest, figures, fallback) { dollars <= top }
+  }
+}
+
 pub fn fit(
   wanted: [Int],
   room: Usd,
@@ -77,6 +114,9 @@ pub fn fit(
   claim every at in 0..3 {
     if wanted[at] * 100 <= room.units { result.get(at) == wanted[at] }
   }
+
+  claim is_fitted(result, wanted, room.units, smallest, figures, fallback)
+  claim never panics
 
   most = whole_dollars(room)
   var amounts = List<Int>()

@@ -45,6 +45,11 @@ test "a fallback can be the only amount, unless it's under the smallest" {
   expect fitted(19.99, :all_room) == []
 }
 
+test "a large giver with $120 of room is asked for one amount" {
+  expect fit([500, 750, 1000], 120, 20, listed, :friendly) == [100]
+  expect fit([500, 750, 1000], 120, 20, listed, :all_room) == [120]
+}
+
 test "someone at or past the limit is asked for nothing" (fallback: Fallback) {
   expect fitted(0, fallback) == []
   expect fitted(-700, fallback) == []
