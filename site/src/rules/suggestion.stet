@@ -1,6 +1,6 @@
 // Runs a plan for one supporter. Every amount that the page shows or exports comes from `suggest`.
-import ./asks { Draft, fit, is_rising, separate }
-import ./clause { Effect, is_member }
+import ./asks { Draft, fit, is_fitted, is_rising, is_separated, separate }
+import ./clause { Effect, is_effect, is_member }
 import ./money { Usd }
 import ./plan { Plan }
 import ./supporter { Supporter, cents_counted }
@@ -24,6 +24,19 @@ pub table Outcome | label: Str {
 spec fn is_skipped(plan: Plan, supporter: Supporter) -> Bool {
   any clause in plan.clauses {
     clause.is_on and clause.action is :skip and is_member(clause.audience, supporter)
+  }
+}
+
+// The amounts that these effects leave. Everyone begins at the smallest amount.
+spec fn draft_after(effects: [Effect], plan: Plan) -> Draft {
+  last = effects.last() else return [Usd(plan.smallest); 3]
+  if last is :amounts(draft) { draft } else { draft_after(effects[..effects.size - 1], plan) }
+}
+
+// Whether each effect is what its clause does to the amounts that the clauses above it left.
+spec fn follows_clauses(effects: [Effect], plan: Plan, supporter: Supporter) -> Bool {
+  effects.size <= plan.clauses.size and every at, effect in effects {
+    is_effect(effect, plan.clauses[at], draft_after(effects[..at], plan), supporter, plan.figures)
   }
 }
 
@@ -55,10 +68,31 @@ pub fn suggest(plan: Plan, supporter: Supporter) -> Suggestion {
     }
   }
 
+  // The amounts are the ones that the plan calls for. The clauses run in order as far as the first
+  // skip, and what the last one leaves is separated, and then fitted into the room.
+  claim follows_clauses(result.effects, plan, supporter)
+  claim if is_skipped(plan, supporter) {
+    result.effects.find(:skipped) == result.effects.size - 1
+  } else {
+    result.effects.size == plan.clauses.size
+      and is_separated(
+        result.wanted,
+        draft_after(result.effects, plan),
+        plan.smallest,
+        plan.figures,
+      )
+      and is_fitted(
+        result.amounts, result.wanted, cents_left, plan.smallest, plan.figures, plan.fallback,
+      )
+  }
+
   room = supporter.room(plan.limit)
   var draft: Draft = [Usd(plan.smallest); 3]
   var effects = List<Effect>()
-  for clause in plan.clauses {
+  for at, clause in plan.clauses {
+    invariant effects.size == at and not effects.has(:skipped)
+    invariant draft == draft_after(effects, plan) and follows_clauses(effects, plan, supporter)
+
     effect = clause.effect(draft, supporter, plan.figures)
     effects.push(effect)
     if effect is :skipped { return Suggestion { effects, room } }
