@@ -1,9 +1,10 @@
 // Runs a plan for one supporter. Every amount that the page shows or exports comes from `suggest`.
 import ./asks { Draft, fit, is_fitted, is_rising, is_separated, separate }
-import ./clause { Effect, is_effect, is_member }
+import ./clause { Action, Effect, is_effect, is_member }
+import ./figures { is_friendly }
 import ./money { Usd }
 import ./plan { Plan }
-import ./supporter { Supporter, cents_counted }
+import ./supporter { Supporter, cents_counted, cents_kept }
 
 pub data Suggestion {
   // One for each clause in order, as far as the first that skips the supporter.
@@ -38,6 +39,28 @@ spec fn follows_clauses(effects: [Effect], plan: Plan, supporter: Supporter) -> 
   effects.size <= plan.clauses.size and every at, effect in effects {
     is_effect(effect, plan.clauses[at], draft_after(effects[..at], plan), supporter, plan.figures)
   }
+}
+
+// Whether the action could lift the first amount above what the supporter has given.
+spec fn can_raise(action: Action) -> Bool {
+  match action {
+    :start_from(_) | :skip => false
+    :start_at(_) => true
+    :scale(percent) => percent > 100
+    :spread(percents) => percents[0] > 100
+    :round(rounding) => rounding != :down
+  }
+}
+
+spec fn is_raised(plan: Plan, supporter: Supporter) -> Bool {
+  any clause in plan.clauses {
+    clause.is_on and can_raise(clause.action) and is_member(clause.audience, supporter)
+  }
+}
+
+// Whether a sum is within the smallest amount, or within one of the supporter's gifts.
+spec fn is_modest(cents: Int, plan: Plan, supporter: Supporter) -> Bool {
+  cents <= plan.smallest * 100 or any gift in supporter.gifts { cents <= cents_kept(gift) }
 }
 
 pub fn suggest(plan: Plan, supporter: Supporter) -> Suggestion {
@@ -86,12 +109,32 @@ pub fn suggest(plan: Plan, supporter: Supporter) -> Suggestion {
       )
   }
 
+  // However high the clauses aim, they can't cost a letter to someone who has room to give.
+  claim if not is_skipped(plan, supporter) and result.amounts.is_empty() {
+    match plan.fallback {
+      :friendly => every dollars: Int {
+        if dollars >= plan.smallest and is_friendly(plan.figures, dollars) {
+          dollars * 100 > cents_left
+        }
+      }
+      :all_room => plan.smallest * 100 > cents_left
+      :nothing => every amount in result.wanted { amount * 100 > cents_left }
+    }
+  }
+
+  // Unless a clause raises it, no letter opens above all of a supporter's gifts and the smallest
+  // amount. The 50 cents are for rounding to the dollar.
+  claim if not is_raised(plan, supporter) and result.amounts.first() is some(first) {
+    is_modest(first * 100 - 50, plan, supporter)
+  }
+
   room = supporter.room(plan.limit)
   var draft: Draft = [Usd(plan.smallest); 3]
   var effects = List<Effect>()
   for at, clause in plan.clauses {
     invariant effects.size == at and not effects.has(:skipped)
     invariant draft == draft_after(effects, plan) and follows_clauses(effects, plan, supporter)
+    invariant is_modest(draft[0].units, plan, supporter) or is_raised(plan, supporter)
 
     effect = clause.effect(draft, supporter, plan.figures)
     effects.push(effect)
