@@ -128,6 +128,9 @@ pub fn suggest(plan: Plan, supporter: Supporter) -> Suggestion {
     is_modest(first * 100 - 50, plan, supporter)
   }
 
+  // Only adding up gifts and pledges can overflow, and that takes more than a browser can store.
+  claim never panics except [prelude.Slice.sum, Supporter.kept, Supporter.counted]
+
   room = supporter.room(plan.limit)
   var draft: Draft = [Usd(plan.smallest); 3]
   var effects = List<Effect>()
