@@ -11,6 +11,7 @@ var history = undo.History<Campaign>.new(max_steps: 100)
 // Once another tab has saved, an Undo here would erase its work.
 live saved = storage.slot("campaign", campaign.sample(), on.outside_change: @history.clear())
 
+pub live whole_campaign = @saved.value
 pub live plan = @saved.value.plan
 pub live entries = @saved.value.entries()
 pub live totals = spread.totals(@entries)

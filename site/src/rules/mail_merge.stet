@@ -1,18 +1,75 @@
 // The file that goes to whoever prints the letters.
 import csv
-import ./campaign { Entry }
+import ./campaign { Campaign, Entry }
 import ./money { Usd }
+import ./supporter { cents_counted }
 
-// There's a row for each letter. An amount that's missing is blank, so that no letter asks for $0.
-pub fn csv_text(entries: [Entry], limit: Usd) -> Text {
+const headings: List<Text> = ["Name", "Amount 1", "Amount 2", "Amount 3", "Room left", "Limit"]
+
+// Whether a printer who reads this row gets the supporter's name and just their amounts. An amount
+// that's missing is blank, so that no letter asks for $0.
+spec fn is_row_for(row: [Text], entry: Entry, limit: Usd) -> Bool {
+  amounts = entry.suggestion.amounts
+  row.size == 6
+    and row[0] == entry.supporter.name
+    and row[4] == "{entry.suggestion.room}"
+    and row[5] == "{limit}"
+    and every rung in 0..3 {
+      if rung < amounts.size {
+        row[rung + 1].to_int() == amounts[rung]
+      } else {
+        row[rung + 1] == ""
+      }
+    }
+}
+
+fn row_for(entry: Entry, limit: Usd) -> List<Text> {
+  claim is_row_for(result, entry, limit)
+
+  amounts = entry.suggestion.amounts
+  cells = List.filled_by(3, rung => amounts.get(rung).map(amount => "{amount}") else "")
+  [entry.supporter.name] + cells + ["{entry.suggestion.room}", "{limit}"]
+}
+
+// Whether the row names a supporter who could give any one of its amounts, and stay within the
+// limit.
+spec fn is_within_limit(row: [Text], chosen: Campaign) -> Bool {
+  row.size == 6 and any person in chosen.supporters {
+    person.name == row[0] and every column in 1..=3 {
+      row[column] == ""
+        or (row[column].to_int() is some(dollars)
+          and dollars > 0
+          and cents_counted(person) + dollars * 100 <= chosen.plan.limit.units)
+    }
+  }
+}
+
+fn rows(chosen: Campaign) -> List<List<Text>> {
+  // Under the headings, there's a row for each letter, in order, and no other.
+  spec letters = chosen.entries().filter(entry => entry.suggestion.amounts.size > 0)
+  claim result.size == letters.size + 1 and result[0] == headings
+  claim every at, entry in letters { is_row_for(result[at + 1], entry, chosen.plan.limit) }
+  claim every at in 1..result.size { is_within_limit(result[at], chosen) }
+
+  asked = chosen.entries().filter(entry => not entry.suggestion.amounts.is_empty())
+  [headings] + asked.map(entry => row_for(entry, chosen.plan.limit))
+}
+
+// This takes the whole campaign, so that a caller can't pair one limit with another's amounts.
+pub fn csv_text(chosen: Campaign) -> Text {
+  // The text reads back as those rows, so no name can push an amount into another column.
+  claim result.strip_prefix("\u{feff}") is some(text)
+    and csv.is_written_table(text, rows(chosen), ',', true)
+
+  table = rows(chosen)
   var writer = csv.Writer.for_people(',', [:words])
-  writer.write_row(["Name", "Amount 1", "Amount 2", "Amount 3", "Room left", "Limit"])
-  for entry in entries {
-    amounts = entry.suggestion.amounts
-    if amounts.is_empty() { continue }
+  for at, row in table {
+    invariant writer.escapes_formulas() and writer.separator_byte() == ','
+    invariant csv.is_written_table(writer.pending_text(), table[..at], ',', true)
 
-    cells = List.filled_by(3, rung => amounts.get(rung).map(amount => "{amount}") else "")
-    writer.write_row([entry.supporter.name] + cells + ["{entry.suggestion.room}", "{limit}"])
+    spec before = writer.pending_text()
+    writer.write_row(row)
+    proof csv.written_table_grows(writer.pending_text(), before, table, at, writer)
   }
 
   // Without the byte-order mark, Excel garbles a name such as Zoë.
