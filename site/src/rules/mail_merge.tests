@@ -1,5 +1,8 @@
+import ./model { expected_lines }
 import ./people { giver, newcomer }
 import ./plan { Plan }
+import ./random_campaigns { random_campaign }
+import ./suggestion { Outcome }
 import ./supporter { Supporter }
 
 fn letters_for(plan: Plan, supporters: List<Supporter>) -> List<Text> {
@@ -32,4 +35,28 @@ test "a name can't shift the columns, or run as a formula" {
     csv_text(Campaign { plan: Plan {}, supporters: names.map(name => Supporter { id: 1, name }) })
   expect csv.rows(text, ',')[1..].map(row => row[..4].join("|"))
     == [`Reyes, Gil "Junior"|10|15|20`, "'=1+1|10|15|20", "Zoë|10|15|20"]
+}
+
+test "the file agrees with the plain model" (seed: u32) {
+  chosen = random_campaign(seed)
+  expect letters_for(chosen.plan, chosen.supporters) == expected_lines(chosen)
+}
+
+test "the file agrees with the plain model at the ends of each range" (
+  plan: Plan,
+  person: Supporter,
+) {
+  supporters: List<Supporter> = [Supporter { ..person, name: "Gil Reyes" }]
+  expect letters_for(plan, supporters) == expected_lines(Campaign { plan, supporters })
+}
+
+test "the random campaigns often have each outcome, and each number of amounts" {
+  entries = List.filled_by(100, seed => random_campaign(seed)).flat_map(chosen => chosen.entries())
+  for outcome in Outcome.all {
+    expect entries.count(entry => entry.suggestion.outcome() == outcome) >= 30
+  }
+
+  for size in 0..=3 {
+    expect entries.count(entry => entry.suggestion.amounts.size == size) >= 30
+  }
 }

@@ -1,0 +1,105 @@
+// A slow, plain version of the rules in README.md, in cents. It calls none of the code that it
+// checks, and has to stay that way.
+import ./campaign { Campaign }
+import ./clause { Audience }
+import ./figures { Rounding }
+import ./money { Usd }
+import ./plan { Plan }
+import ./supporter { Basis, Supporter }
+
+data Kept { days_ago: Int, cents: Int }
+
+// Returns the lines of the mail-merge file, without its headings.
+pub fn expected_lines(chosen: Campaign) -> List<Text> {
+  limit = chosen.plan.limit
+  var lines = List<Text>()
+  for person in chosen.supporters {
+    var room = limit.units
+    for gift in person.gifts { room += gift.refunded.units - gift.amount.units }
+    for pledge in person.pledges { room -= pledge.monthly.units * pledge.payments_left }
+
+    draft = run_clauses(chosen.plan, person) else continue
+    var cells = final_amounts(chosen.plan, draft, room).map(cents => "{cents / 100}")
+    if cells.is_empty() { continue }
+
+    while cells.size < 3 { cells.push("") }
+    lines.push("{person.name},{cells.join(",")},{Usd.units(room)},{limit}")
+  }
+
+  lines
+}
+
+// Returns none if the supporter is skipped.
+fn run_clauses(rules: Plan, person: Supporter) -> List<Int>? {
+  gifts = person.gifts
+    .map(gift => Kept { days_ago: gift.days_ago, cents: gift.amount.units - gift.refunded.units })
+    .filter(gift => gift.cents > 0)
+    .sorted_by(gift => gift.days_ago)
+
+  var draft = List.filled(3, Int(rules.smallest) * 100)
+  for step in rules.clauses {
+    if not step.is_on or not belongs(step.audience, gifts, person.pledges.size) { continue }
+
+    match step.action {
+      :skip => return none
+      :start_from(basis) => if gifts.size > 0 { draft = List.filled(3, start(basis, gifts)) }
+      :start_at(dollars) => draft = List.filled(3, Int(dollars) * 100)
+      :scale(percent) => draft = draft.map(cents => share(cents, percent))
+      :spread(percents) => for at in 0..3 { draft[at] = share(draft[at], percents[at]) }
+      :round(rounding) => draft = draft.map(cents => rounded(rules, cents, rounding))
+    }
+  }
+
+  draft
+}
+
+// Here and in `start`, the gifts are newest first.
+fn belongs(audience: Audience, gifts: [Kept], pledges: Int) -> Bool {
+  match audience {
+    :everyone => true
+    :recent(days) => gifts.size > 0 and gifts[0].days_ago <= days
+    :lapsed(days) => gifts.size > 0 and gifts[0].days_ago > days
+    :no_gift => gifts.size == 0
+    :one_gift => gifts.size == 1
+    :repeat => gifts.size >= 2
+    :pledging => pledges > 0
+    :major(least) => gifts.size > 0 and start(:largest, gifts) >= least * 100
+  }
+}
+
+fn start(basis: Basis, gifts: [Kept]) -> Int {
+  falling = gifts.sorted_by(gift => -gift.cents)
+  match basis {
+    :latest => gifts[0].cents
+    :largest => falling[0].cents
+    :typical => falling[gifts.size / 2].cents
+  }
+}
+
+fn share(cents: Int, percent: Int) -> Int { min((cents * percent + 50) / 100, 100_000_000_000) }
+
+fn rounded(rules: Plan, cents: Int, rounding: Rounding) -> Int {
+  multiple = cents - cents % 50_000
+  choices = rules.figures.listed.map(dollars => Int(dollars) * 100) + [multiple, multiple + 50_000]
+  best = match rounding {
+    :down => choices.filter(choice => choice <= cents).max()
+    :up => choices.filter(choice => choice >= cents).min()
+    :nearest => choices.min_by(choice => ((choice - cents).abs(), -choice))
+  }
+
+  best else panic("there's a multiple of $500 on each side")
+}
+
+fn final_amounts(rules: Plan, draft: [Int], room: Int) -> List<Int> {
+  var wanted = draft.map(cents => (cents + 50) / 100 * 100).sorted()
+  wanted[0] = max(wanted[0], rules.smallest * 100)
+  for at in 1..3 {
+    if wanted[at] <= wanted[at - 1] { wanted[at] = rounded(rules, wanted[at - 1] + 1, :up) }
+  }
+
+  kept = wanted.filter(cents => cents <= room)
+  if kept.size == 3 or room < 0 or rules.fallback == :nothing { return kept }
+
+  extra = if rules.fallback == :friendly { rounded(rules, room, :down) } else { room - room % 100 }
+  if extra >= rules.smallest * 100 and extra > (kept.last() else 0) { kept + [extra] } else { kept }
+}
