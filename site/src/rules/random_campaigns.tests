@@ -19,14 +19,13 @@ fn one_of<T: Copy + Owned>(edit rng: Rng, choices: [T]) -> T { choices[rng.below
 
 pub fn random_campaign(seed: Int) -> Campaign {
   var rng = random.new(seed)
+  figure_count = rng.below(dollar_figures.size + 1)
   Campaign {
     plan: Plan {
       limit: one_of(edit rng, limits),
       clauses: List.filled_by(rng.below(9), id => random_clause(edit rng, id)),
       smallest: one_of(edit rng, dollar_figures[..5]),
-      figures: Figures {
-        listed: List.filled_by(rng.below(12), _ => one_of(edit rng, dollar_figures)),
-      },
+      figures: Figures { listed: rng.sample(dollar_figures, figure_count) },
       fallback: one_of(edit rng, Fallback.all),
     },
     supporters: List.filled_by(12, id => random_supporter(edit rng, id)),

@@ -1,7 +1,18 @@
-import test_tabs { css }
-import ../office { at_first, enter, open_office, suggested }
+import test_tabs { BrowserTab, css, open_tab }
+import ../office { at_first, enter, open_campaign, open_office, suggested }
+import ../rules/campaign
+import ../rules/model { expected_lines }
+import ../rules/presets { Preset }
+import ../rules/random_campaigns { random_campaign }
 
 with test_tabs
+
+// Returns the lines of a new download, without its headings.
+fn downloaded(tab: BrowserTab) -> List<Text> {
+  earlier = tab.downloads().size
+  tab.click("Download for mail merge")
+  tab.downloads()[earlier].text().lines()[1..].map(line => Text(line))
+}
 
 test "the download has every letter, however the table is narrowed" {
   tab = open_office()
@@ -37,4 +48,70 @@ test "new supporters keep the plan, and can be undone" {
   expect tab.texts(css(".summary small"))[0] == "of 240" and tab.count(css(".clause")) == 4
   tab.click("Undo")
   expect suggested(tab) == at_first
+}
+
+test "all 240 supporters' letters agree with the plain model, under each preset" {
+  set_time_limit(120s)
+  tab = open_tab("/")
+  var chosen = campaign.sample()
+  for preset in Preset.all {
+    tab.click("Presets")
+    tab.click(preset.label)
+    chosen.plan.clauses = preset.clauses()
+    lines = downloaded(tab)
+    expect lines.size > 50 and lines == expected_lines(chosen)
+  }
+}
+
+// The proofs are about the source, and this runs the JavaScript that's made from it.
+test "the download and the table agree with the plain model, on random campaigns" {
+  set_time_limit(180s)
+  for seed in 0..12 {
+    chosen = random_campaign(seed)
+    tab = open_campaign(chosen)
+    lines = if tab.is_disabled("Download for mail merge") { List<Text>() } else { downloaded(tab) }
+    expect lines == expected_lines(chosen)
+
+    shown = suggested(tab).filter(text => text != "No letter")
+    expect shown.map(text => text.replace("$", "").replace(",", ""))
+      == lines.map(line => Text(line.split(',').list()[1..4].join(" ").trim()))
+    tab.close()
+  }
+}
+
+test "each download has the latest refund, pledge, gift or Undo" {
+  set_time_limit(120s)
+  tab = open_office()
+  expect downloaded(tab).last() == "Ravi Gill,100,,,120.00,1000.00"
+  for (field, typed, last_line) in [
+    ("Refund of gift 1", "680", "Ravi Gill,100,200,350,800.00,1000.00"),
+    ("Dollars a month", "100", "Ravi Gill,100,200,,200.00,1000.00"),
+    ("Gift in dollars", "5", "Olga Park,25,50,100,940.00,1000.00"),
+  ] {
+    tab.click("Ravi Gill")
+    tab.click("Gifts and pledges")
+    enter(tab, field, typed)
+    tab.click("Close")
+    expect downloaded(tab).last() == last_line
+  }
+
+  tab.click("Undo")
+  expect downloaded(tab).last() == "Ravi Gill,100,200,,200.00,1000.00"
+}
+
+test "a limit that was lowered in another tab counts in the download" {
+  first = open_office()
+  second = open_tab("/")
+  first.hide()
+  enter(second, "Contribution limit", "15")
+  first.show()
+  expect downloaded(first) == ["Noor Haddad,10,15,,15.00,15.00"]
+}
+
+test "a lower limit that couldn't be saved still counts in the download" {
+  tab = open_office()
+  tab.set_storage_full(true)
+  enter(tab, "Contribution limit", "15")
+  enter(tab, "Smallest amount to ask for, in dollars", "12")
+  expect downloaded(tab) == ["Noor Haddad,12,15,,15.00,15.00"]
 }
