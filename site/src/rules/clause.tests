@@ -67,3 +67,18 @@ test "scaling again and again doesn't overflow" {
   for _ in 0..40 { amount = scaled(amount, 1000) }
   expect amount == 1_000_000_000
 }
+
+test "each group is named in the working" {
+  groups: List<Audience> = [
+    :recent(1), :lapsed(90), :no_gift, :one_gift, :repeat, :pledging, :major(1250),
+  ]
+  expect groups.map(audience_text) == [
+    "givers in the last 1 day",
+    "givers quiet over 90 days",
+    "those yet to give",
+    "one-time givers",
+    "repeat givers",
+    "those with a pledge",
+    "those with a gift of $1,250 or more",
+  ]
+}

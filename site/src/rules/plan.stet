@@ -25,7 +25,12 @@ table stage(action: Action) -> Int {
   :round(_)                      => 4
 }
 
-pub fn Plan.next_clause_id(self) -> Int { (@clauses.map(clause => clause.id).max() else 0) + 1 }
+pub fn Plan.next_clause_id(self) -> Int {
+  // Otherwise a change to one clause would land on another.
+  claim every clause in @clauses { clause.id != result }
+
+  (@clauses.map(clause => clause.id).max() else 0) + 1
+}
 
 // Puts the clause before those that usually follow it, since a start at the very end would undo all
 // the others.

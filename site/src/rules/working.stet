@@ -8,6 +8,12 @@ import ./suggestion { Suggestion }
 pub data Step { title: Text, note: Text = "", amounts: List<Usd> = [], is_idle: Bool = false }
 
 pub fn steps(plan: Plan, suggestion: Suggestion) -> List<Step> {
+  // The working ends at the amounts that are on the reply card.
+  claim if suggestion.wanted.size > 0 {
+    result.last() is some(last)
+      and last.amounts.map(amount => amount.units) == suggestion.amounts.map(amount => amount * 100)
+  }
+
   var found: List<Step> = [
     Step { title: "Begin at the smallest amount", amounts: List.filled(3, Usd(plan.smallest)) },
   ]

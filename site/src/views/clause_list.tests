@@ -34,6 +34,22 @@ test "a clause can be for another audience" {
   expect suggested(tab)[2] == at_first[2]
 }
 
+test "each group in the menu picks out its own supporters" {
+  tab = open_office()
+  for (group, skipped) in [
+    ("those yet to give", "Noor Haddad, Pat Dunne"),
+    ("one-time givers", "Olga Park, Quinn Ito, Ravi Gill"),
+    ("repeat givers", "Maya Okafor"),
+    ("those with a pledge", "Maya Okafor, Pat Dunne"),
+    ("recent givers", "Quinn Ito"),
+  ] {
+    tab.type("Who clause 1 is for", group)
+    rows = tab.texts(css(".supporters tbody td"))
+    expect rows.chunks(6).filter(row => row[5] == "Skipped").map(row => row[0]).join(", ")
+      == skipped
+  }
+}
+
 test "a percentage that's out of range changes nothing" {
   tab = open_office()
   for typed in ["0", "1001", "1.5", ""] {

@@ -49,6 +49,14 @@ test "picking a band lists its supporters, until it's picked again or cleared" {
   expect suggested(tab) == at_first
 }
 
+test "the last band has no top" {
+  tab = open_office()
+  enter(tab, "Contribution limit", "5000")
+  expect tab.name_of(css(".band:last-child")) == "Over $1,000: 0 first, 0 second, 1 third"
+  tab.click(css(".band:last-child"))
+  expect suggested(tab) == ["$350 $750 $1,500"]
+}
+
 test "the chart says so when nobody gets a letter" {
   tab = open_office()
   enter(tab, "Contribution limit", "0.01")
