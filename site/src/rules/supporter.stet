@@ -133,9 +133,6 @@ proof fn place_is_rank(sizes: [Usd], place: Int) {
   require every size in sizes[place..] { size >= sizes[place] }
   claim sizes.count(size => size < sizes[place]) <= place
   claim sizes.count(size => size > sizes[place]) < sizes.size - place
-
-  count_join(sizes[..place], sizes[place..], size => size < sizes[place])
-  count_join(sizes[..place + 1], sizes[place + 1..], size => size > sizes[place])
 }
 
 // The gift goes before any others of its day, and so is the latest of them.
