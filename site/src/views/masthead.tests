@@ -36,6 +36,13 @@ test "a limit that's typed but not entered still counts in the download" {
   expect tab.is_visible("The file has 1 letter, under a limit of $15.")
 }
 
+test "a mistyped limit isn't guessed at, and the download says which limit it used" {
+  tab = open_office()
+  tab.type("Contribution limit", "12,50")
+  expect downloaded(tab)[0] == "Maya Okafor,150,250,350,419.50,1000.00"
+  expect tab.is_visible("The file has 4 letters, under a limit of $1,000.")
+}
+
 test "with no letters there's nothing to download" {
   tab = open_office()
   enter(tab, "Contribution limit", "9")
