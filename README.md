@@ -23,26 +23,44 @@ These are **proved** of `suggest`, in site/src/rules/suggestion.stet, for every 
 
 - A supporter's gifts, less their refunds, plus their pledge payments to come, plus any one suggested amount, is never more than the limit.
 - There are at most three amounts. They're distinct and rising, and none is under the smallest amount that you set.
-- Anyone who isn't skipped has three amounts before the limit is applied, and keeps each one that fits. So they get fewer than three only when the largest doesn't fit. That the clauses arrive at the right three is only tested.
-- A skip holds wherever it stands in the list. If recent givers are skipped, nobody with a gift in those days is asked, unless it was refunded in full. Who's in the other groups is only tested.
+- Anyone who isn't skipped has three amounts before the limit is applied. They're what the clauses leave, run from the top, taken to the nearest dollar and put in order. The first is lifted to the smallest amount if it's under that, and one that isn't above the one before moves to the first friendly figure that is.
+- Each amount that fits is kept, so they get fewer than three only when the largest doesn't fit. Then the fallback that you chose is added, exactly when it's above those that were kept and isn't under the smallest amount.
+- So however high the clauses aim, someone who isn't skipped gets a letter if the fallback has a sum for them that fits and isn't under the smallest amount.
+- A letter's first amount is never above both the smallest amount and the supporter's largest gift, to the nearest dollar, unless a clause for them starts at a set amount, scales that amount past 100%, or rounds up or to the nearest.
+- A skip holds wherever it stands in the list. If recent givers are skipped, nobody with a gift in those days is asked, unless it was refunded in full.
 
-It's also proved that rounding gives a friendly figure and never goes down when it should go up or the reverse, that a starting gift is what was kept of one of the supporter's own gifts, and that each amount is in exactly one of the chart's ranges. The proofs cover calls that return, and it's only tested that none panics.
+What each clause does is **proved** too: who's in each group, which gift is the latest, largest or typical, each scaled amount to the cent, and which friendly figure each rounding picks. The claims follow "Where the brief was silent", below.
 
-The rest is **only tested**, mostly against figures that were worked out by hand: which gift is the largest or typical, scaling, which figure is nearest, what replaces an amount that doesn't fit, saving, Undo, and everything that the page draws or downloads.
+The text of the mail-merge file is **proved**, for every campaign, to read back as CSV with its headings and then one row for each letter, in order. A row has that supporter's name, just their amounts, their room and the limit, and none of its amounts takes them past the limit. A name that a spreadsheet would run or change, such as =1+1, gets a ' before it.
+
+It's also proved that the working of anyone who isn't skipped ends at their amounts, and that each amount is in exactly one of the chart's ranges.
+
+**Where the proofs stop.** They cover calls that return. `suggest` is proved not to panic unless the sum of someone's gifts and pledges overflows, and elsewhere that's only tested. They rely on the claims of Stet's own libraries, such as its CSV writer. They're about the source in site/src/rules, and not the views or the JavaScript that's made from it.
+
+**Checked at run time:** the range of each number, and that a refund is within its gift, as it's typed or loaded.
+
+**Only tested:** that the controls change the right thing, that Download saves the file for the campaign on the screen, saving, Undo, the charts' counts, the totals, the working's words and earlier steps, and all that the page draws. Most of those tests use figures that were worked out by hand. Downloads are also compared with a plain model of the rules, for all 240 supporters under each preset and for random campaigns.
+
+## An open question
+
+Should the smallest amount count as a friendly figure? Today it doesn't. So if you set it to $110, a large giver with $120 of room gets no letter, since $100 is too small and $150 doesn't fit. Adding $110 to the friendly figures, or offering all the room, gives them one.
 
 ## Where the brief was silent
 
 - There's one limit, for the whole campaign. The page knows no election law.
 - A refund belongs to one gift, and can't be more than it. A gift counts for what's left of it, so one that was refunded in full isn't anyone's latest gift, and doesn't make them a recent giver.
 - A pledge counts for all its payments to come. Those that have been made are gifts.
+- Of two gifts on one day, the latest is the one that's listed first, which is the one that was added last.
+- A lapsed giver has given, but not in those days. A large giver has one gift of at least that size, after its refund.
 - The typical gift is the median. Of two middle gifts, it's the smaller.
 - Gifts are dated in days before the mailing, so they don't age. "In the last 14 days" includes the 14th.
 - Everyone begins at the smallest amount, so someone whom no clause starts still gets a letter.
-- Letters ask for whole dollars. If two amounts tie, the later moves up to the next friendly figure. Every multiple of $500 is friendly, and halfway rounds up.
+- Scaling is to the nearest cent, with half a cent going up, and stops at $1,000,000,000.
+- Letters ask for whole dollars. If two amounts tie, the later moves up to the next friendly figure. Every multiple of $500 is friendly, and halfway rounds up. That includes $0, so a small amount can round to nothing before it's lifted to the smallest amount.
 - Amounts that don't fit are replaced by at most one other, which is the largest friendly figure that fits, all the room, or none, as you choose. So a large giver with $120 of room is asked for $100, and not for three small sums.
 
 ## The code
 
-site/src/rules has the rules, with no vars or views. site/src/desk.stet has the state, and site/src/views draws it. The page tests share the six supporters in site/src/office.tests.
+site/src/rules has the rules, with no vars or views. site/src/desk.stet has the state, and site/src/views draws it. The page tests share the six supporters in site/src/office.tests. The plain model is site/src/rules/model.tests. It and each `spec fn` repeat the rules on purpose, so don't merge them with the code.
 
 The page uses Stet's look, data_table, sortable, undo, icons, dialog, menus, tabs, toasts, tooltips, shortcuts and combobox. It leaves out extra/panes, since the clauses need one width and the two columns merge on a narrow screen. The ledger and the gifts in a supporter's sheet are a sum and a few rows of fields, with nothing to sort or filter, so they're plain lists and not data tables. This copy of Stet has no part for charts, so those are HTML and CSS.

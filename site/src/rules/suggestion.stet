@@ -109,7 +109,8 @@ pub fn suggest(plan: Plan, supporter: Supporter) -> Suggestion {
       )
   }
 
-  // However high the clauses aim, they can't cost a letter to someone who has room to give.
+  // However high the clauses aim, they can't cost a letter to someone who has room for a sum that
+  // the fallback can offer.
   claim if not is_skipped(plan, supporter) and result.amounts.is_empty() {
     match plan.fallback {
       :friendly => every dollars: Int {
