@@ -31,7 +31,7 @@ These are **proved** of `suggest`, in site/src/rules/suggestion.stet, for every 
 
 What each clause does is **proved** too: who's in each group, which gift is the latest, largest or typical, each scaled amount to the cent, and which friendly figure each rounding picks. The claims follow "Where the brief was silent", below.
 
-The text of the mail-merge file is **proved**, for every campaign, to read back as CSV with its headings and then one row for each letter, in order. A row has that supporter's name, just their amounts, their room and the limit, and none of its amounts takes them past the limit. A name that a spreadsheet would run or change, such as =1+1, gets a ' before it.
+The text of the mail-merge file is **proved**, for every campaign, to read back as CSV with its headings and then one row for each letter, in order. A row has that supporter's name, just their amounts, their room and the limit, and none of its amounts takes them past the limit. A name may have a ' added, so that a spreadsheet won't run it. That one such as =1+1 gets it is only tested.
 
 It's also proved that the working of anyone who isn't skipped ends at their amounts, and that each amount is in exactly one of the chart's ranges.
 
@@ -39,7 +39,7 @@ It's also proved that the working of anyone who isn't skipped ends at their amou
 
 **Checked at run time:** the range of each number, and that a refund is within its gift, as it's typed or loaded.
 
-**Only tested:** that the controls change the right thing, that Download saves the file for the campaign on the screen, saving, Undo, the charts' counts, the totals, the working's words and earlier steps, and all that the page draws. Most of those tests use figures that were worked out by hand. Downloads are also compared with a plain model of the rules, for all 240 supporters under each preset and for random campaigns.
+**Only tested:** that the controls change the right thing, where a new gift is listed, that Download saves the file for the campaign on the screen, saving, Undo, the charts' counts, the totals, the working's words and earlier steps, and all that the page draws. Most of those tests use figures that were worked out by hand. Downloads are also compared with a plain model of the rules, for all 240 supporters under each preset and for random campaigns.
 
 ## An open question
 
