@@ -43,6 +43,13 @@ test "a mistyped limit isn't guessed at, and the download says which limit it us
   expect tab.is_visible("The file has 4 letters, under a limit of $1,000.")
 }
 
+test "a limit of $500 that's refused doesn't give a file under the old limit" {
+  tab = open_office()
+  tab.type("Contribution limit", "$500")
+  tab.click("Download for mail merge")
+  expect tab.downloads().is_empty()
+}
+
 test "with no letters there's nothing to download" {
   tab = open_office()
   enter(tab, "Contribution limit", "9")
