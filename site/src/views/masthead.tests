@@ -1,6 +1,7 @@
 import test_tabs { BrowserTab, css, open_tab }
-import ../office { at_first, enter, open_campaign, open_office, suggested }
+import ../office { at_first, enter, open_campaign, open_office, small_campaign, suggested }
 import ../rules/campaign
+import ../rules/clause { Clause }
 import ../rules/model { expected_lines }
 import ../rules/presets { Preset }
 import ../rules/random_campaigns { random_campaign }
@@ -48,6 +49,38 @@ test "a limit of $500 that's refused doesn't give a file under the old limit" {
   tab.type("Contribution limit", "$500")
   tab.click("Download for mail merge")
   expect tab.downloads().is_empty()
+}
+
+test "there's no file until every number in the rules has been accepted" {
+  set_time_limit(120s)
+  var chosen = small_campaign()
+  chosen.plan.clauses += [
+    Clause { id: 4, action: :start_at(40), audience: :lapsed(180) },
+    Clause { id: 5, action: :scale(50), audience: :major(250) },
+  ]
+  tab = open_campaign(chosen)
+  fields: List<Text> = [
+    "Contribution limit", "Days in clause 1", "First percent in clause 3",
+    "Second percent in clause 3", "Third percent in clause 3", "Dollars in clause 5",
+    "Days in clause 5", "Percent in clause 6", "Least gift in clause 6",
+    "Smallest amount to ask for, in dollars",
+  ]
+  expect tab.count(css(".rules input[inputmode]")) == fields.size
+
+  for files, field in fields {
+    accepted = tab.value(field)
+    for (typed, key) in [("2,5", ""), ("-5", "enter"), ("", "tab")] {
+      tab.type(field, typed)
+      if key != "" { tab.press(key) }
+      tab.click("Download for mail merge")
+      expect tab.downloads().size == files
+      expect tab.value(field) == typed and tab.is_focused(field)
+    }
+
+    enter(tab, field, accepted)
+    expect tab.downloads().size == files
+    expect downloaded(tab) == expected_lines(chosen)
+  }
 }
 
 test "with no letters there's nothing to download" {
