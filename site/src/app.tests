@@ -42,8 +42,11 @@ test "a limit that isn't an amount changes nothing" {
     enter(tab, "Contribution limit", typed)
     tab.press("tab")
     expect suggested(tab) == at_first
-    expect tab.value("Contribution limit") == "1000.00"
+    expect tab.value("Contribution limit") == typed
   }
+
+  tab.reload()
+  expect tab.value("Contribution limit") == "1000.00"
 }
 
 test "the page, its table and a sheet fit a phone and a small laptop" {

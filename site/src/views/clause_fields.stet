@@ -38,6 +38,7 @@ pub view ActionFields(action: Action, number: Int, on.change: Action) {
         <b>"Start"</b> "at $"
         <input
           aria-label="Dollars in clause {number}"
+          form="mailing"
           inputmode="numeric"
           value={dollars}
           on.change={on.change(:start_at(value))}
@@ -47,6 +48,7 @@ pub view ActionFields(action: Action, number: Int, on.change: Action) {
         <b>"Scale"</b> "all three to"
         <input
           aria-label="Percent in clause {number}"
+          form="mailing"
           inputmode="numeric"
           value={percent}
           on.change={on.change(:scale(value))}
@@ -58,6 +60,7 @@ pub view ActionFields(action: Action, number: Int, on.change: Action) {
         for at, percent in percents key at {
           <input
             aria-label="{ordinals[at]} percent in clause {number}"
+            form="mailing"
             inputmode="numeric"
             value={percent}
             on.change={on.change(:spread(replaced(percents, at, value)))}
@@ -105,6 +108,7 @@ pub view AudienceFields(audience: Audience, number: Int, on.change: Audience) {
         "in the last"
         <input
           aria-label="Days in clause {number}"
+          form="mailing"
           inputmode="numeric"
           value={days}
           on.change={on.change(:recent(value))}
@@ -115,6 +119,7 @@ pub view AudienceFields(audience: Audience, number: Int, on.change: Audience) {
         "quiet over"
         <input
           aria-label="Days in clause {number}"
+          form="mailing"
           inputmode="numeric"
           value={days}
           on.change={on.change(:lapsed(value))}
@@ -125,6 +130,7 @@ pub view AudienceFields(audience: Audience, number: Int, on.change: Audience) {
         "with a gift of $"
         <input
           aria-label="Least gift in clause {number}"
+          form="mailing"
           inputmode="numeric"
           value={least}
           on.change={on.change(:major(value))}

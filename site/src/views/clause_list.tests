@@ -55,8 +55,11 @@ test "a percentage that's out of range changes nothing" {
   for typed in ["0", "1001", "1.5", ""] {
     enter(tab, "First percent in clause 3", typed)
     tab.press("tab")
-    expect suggested(tab) == at_first and tab.value("First percent in clause 3") == "50"
+    expect suggested(tab) == at_first and tab.value("First percent in clause 3") == typed
   }
+
+  tab.reload()
+  expect tab.value("First percent in clause 3") == "50"
 }
 
 test "a clause is added, switched off and removed" {

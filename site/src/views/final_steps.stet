@@ -27,6 +27,7 @@ pub view FinalSteps() {
     <label>
       "Smallest amount to ask for, in dollars"
       <input
+        form="mailing"
         inputmode="numeric"
         value={desk.plan.smallest}
         on.change={desk.change(it => it.plan.smallest = value)}

@@ -8,7 +8,11 @@
 }
 
 label { font: 700 1.2rem var(--font-heading); color: inherit }
-p { grid-column: 1 / -1; color: #ccd7ee; font-size: 0.82rem }
+p { grid-area: 2 / 1 / auto / -1; margin: 0; color: #ccd7ee; font-size: 0.82rem }
+
+/* The two share a place, so that nothing moves under the click that leaves the field. */
+.refusal { color: #ffd0c7; font-weight: 700 }
+.limit:has(:user-invalid) .about, .limit:not(:has(:user-invalid)) .refusal { visibility: hidden }
 
 .input { background: var(--card); color: var(--foreground); font-size: 1.15rem }
 .input input { min-width: 0; font-size: inherit; font-weight: 700; text-align: end }

@@ -1,4 +1,5 @@
 import ../desk
+import ../rules/money { usd_text }
 
 pub view LimitField() {
   <section class="panel limit">
@@ -7,13 +8,17 @@ pub view LimitField() {
       <span>"$"</span>
       <input
         id="limit"
+        form="mailing"
         inputmode="decimal"
         value={desk.plan.limit}
         on.change={desk.change(it => it.plan.limit = value)}
       />
     </div>
-    <p>
+    <p class="about">
       "The most that one person may give. Gifts and scheduled pledges count toward it, and refunds come off."
+    </p>
+    <p class="refusal">
+      "Enter an amount such as 1,500, without the $. The limit is still {usd_text(desk.plan.limit)}."
     </p>
   </section>
 }

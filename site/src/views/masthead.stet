@@ -19,9 +19,14 @@ pub view Masthead() {
       <button class="ghost" on.click={replace_supporters()}>
         <Icon name={icons.shuffle}/> "New supporters"
       </button>
-      <button class="primary" disabled={desk.totals.letters == 0} on.click={download()}>
-        <Icon name={icons.download}/> "Download for mail merge"
-      </button>
+      // The rules' number fields say `form="mailing"`, so one that's refused stops the download.
+      <form id="mailing" on.submit={download()}>
+        // Enter in a field presses its form's first button, and mustn't start a download.
+        <button hidden disabled>"Enter"</button>
+        <button class="primary" disabled={desk.totals.letters == 0}>
+          <Icon name={icons.download}/> "Download for mail merge"
+        </button>
+      </form>
     </div>
   </header>
 }

@@ -37,11 +37,15 @@ test "a limit that's typed but not entered still counts in the download" {
   expect tab.is_visible("The file has 1 letter, under a limit of $15.")
 }
 
-test "a mistyped limit isn't guessed at, and the download says which limit it used" {
+test "a mistyped limit isn't guessed at, and the page says which limit it's using" {
+  set_time_limit(120s)
+  refusal = "Enter an amount such as 1,500, without the $. The limit is still $1,000."
   tab = open_office()
-  tab.type("Contribution limit", "12,50")
-  expect downloaded(tab)[0] == "Maya Okafor,150,250,350,419.50,1000.00"
-  expect tab.is_visible("The file has 4 letters, under a limit of $1,000.")
+  expect not tab.is_visible(refusal)
+  enter(tab, "Contribution limit", "12,50")
+  expect tab.is_visible(refusal) and suggested(tab) == at_first
+  enter(tab, "Contribution limit", "1,000")
+  expect not tab.is_visible(refusal)
 }
 
 test "a limit of $500 that's refused doesn't give a file under the old limit" {
