@@ -34,6 +34,13 @@ test "removing a gift or a pledge frees just its own room" {
   expect room(tab) == "$439.50"
 }
 
+test "a double click on Remove takes one gift" {
+  set_time_limit(120s)
+  tab = open_record("Maya Okafor")
+  tab.double_click("Remove gift 1")
+  expect room(tab) == "$719.50"
+}
+
 test "a refund gives room back, but can't be more than its gift" {
   tab = open_record("Ravi Gill")
   for typed in ["880.01", "-1"] {
