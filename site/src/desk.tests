@@ -48,3 +48,30 @@ test "saved work that breaks a rule isn't used, and the page says so" {
   expect tab.has_text(css(".alert"), "couldn't be read")
   expect tab.value("Contribution limit") == "1500.00"
 }
+
+test "a double click on any Remove button does what one click does" {
+  set_time_limit(180s)
+  for (button, is_in_sheet) in [
+    ("Remove clause 1", false),
+    ("Remove clause 2", false),
+    ("Remove: $10", false),
+    ("Remove pledge 1", true),
+    ("Remove gift 1", true),
+    ("Remove gift 3", true),
+  ] {
+    tab = open_office()
+    if is_in_sheet {
+      tab.click("Maya Okafor")
+      tab.click("Gifts and pledges")
+    }
+
+    tab.click(button)
+    after_one = tab.stored(:local, "campaign")
+    undo = if is_in_sheet { css("dialog [aria-label=Undo]") } else { "Undo" }
+    tab.click(undo)
+    expect tab.stored(:local, "campaign") != after_one
+    tab.double_click(button)
+    expect tab.stored(:local, "campaign") == after_one
+    tab.close()
+  }
+}
