@@ -20,13 +20,19 @@ pub view GivingRecord(person: Supporter) {
   </p>
   <h3>"Gifts"</h3>
   <ul class="gifts" tabindex="-1">
-    for at, gift in person.gifts key at { <GiftRow id={person.id} at={at} gift={gift}/> }
+    // With the size in its key, a row that moves up is a new one, so a double click can't remove
+    // it.
+    for at, gift in person.gifts key (person.gifts.size, at) {
+      <GiftRow id={person.id} at={at} gift={gift}/>
+    }
     if person.gifts.is_empty() { <li class="muted">"They haven't given yet."</li> }
   </ul>
   <GiftForm id={person.id}/>
   <h3>"Pledges"</h3>
   <ul class="pledges" tabindex="-1">
-    for at, pledge in person.pledges key at { <PledgeRow id={person.id} at={at} pledge={pledge}/> }
+    for at, pledge in person.pledges key (person.pledges.size, at) {
+      <PledgeRow id={person.id} at={at} pledge={pledge}/>
+    }
     if person.pledges.is_empty() { <li class="muted">"They have no payments to come."</li> }
   </ul>
   <PledgeForm id={person.id}/>
