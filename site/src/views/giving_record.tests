@@ -85,3 +85,15 @@ test "a half-filled form adds nothing, and isn't carried to the next supporter" 
   tab.click("Gifts and pledges")
   expect tab.value("Gift in dollars") == ""
 }
+
+test "a gift that's typed for one supporter isn't left for the one whom Undo brings back" {
+  set_time_limit(120s)
+  tab = open_office()
+  tab.click("New supporters")
+  tab.click(css(".supporters tbody tr:nth-child(2) .row-link"))
+  tab.click("Gifts and pledges")
+  tab.type("Gift in dollars", "900")
+  tab.click(css("dialog [aria-label=Undo]"))
+  expect tab.texts(css("dialog h2")) == ["Maya Okafor"]
+  expect tab.value("Gift in dollars") == ""
+}
