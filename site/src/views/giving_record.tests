@@ -1,5 +1,6 @@
+import json
 import test_tabs { BrowserTab, css }
-import ../office { at_first, enter, open_office, suggested }
+import ../office { at_first, enter, open_office, small_campaign, suggested }
 
 with test_tabs
 
@@ -96,4 +97,24 @@ test "a gift that's typed for one supporter isn't left for the one whom Undo bri
   tab.click(css("dialog [aria-label=Undo]"))
   expect tab.texts(css("dialog h2")) == ["Maya Okafor"]
   expect tab.value("Gift in dollars") == ""
+}
+
+test "what's typed in the forms lasts just as long as the sheet is about the same person" {
+  fields: List<Text> = ["Gift in dollars", "Days ago", "Dollars a month", "Payments"]
+  var changed = small_campaign(), replaced = small_campaign(), removed = small_campaign()
+  changed.supporters[2].gifts.clear()
+  replaced.supporters[2].name = "Uma Tran"
+  _ = removed.supporters.remove(2)
+  for (next, name, left) in [
+    (changed, "Olga Park", "7|7|7|7"),
+    (replaced, "Uma Tran", "|0||6"),
+    (removed, "Maya Okafor", "|0||6"),
+  ] {
+    tab = open_record("Olga Park")
+    for field in fields { tab.type(field, "7") }
+    tab.store(:local, "campaign", json.encode(next))
+    expect tab.texts(css("dialog h2")) == [name]
+    expect fields.map(field => tab.value(field)).join("|") == left
+    tab.close()
+  }
 }
