@@ -60,7 +60,8 @@ view Details(entry: Entry) {
     <tabs.Panel id="details" class="detail">
       match @detail {
         :steps => <Steps steps={working.steps(desk.plan, entry.suggestion)}/>
-        :record => <GivingRecord person={entry.supporter}/>
+        // New supporters reuse the ids, so it's the name that tells one person from another.
+        :record => <GivingRecord key={entry.supporter.name} person={entry.supporter}/>
       }
     </tabs.Panel>
   </section>
