@@ -118,3 +118,11 @@ test "what's typed in the forms lasts just as long as the sheet is about the sam
     tab.close()
   }
 }
+
+test "Ctrl+Z in the sheet takes back a refund, and not just its text" {
+  set_time_limit(120s)
+  tab = open_record("Ravi Gill")
+  enter(tab, "Refund of gift 1", "680")
+  tab.press_in("Close", "ctrl+z")
+  expect room(tab) == "$120" and tab.value("Refund of gift 1") == "0.00"
+}
