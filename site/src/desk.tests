@@ -75,3 +75,29 @@ test "a double click on any Remove button does what one click does" {
     tab.close()
   }
 }
+
+test "the keys undo and redo a change wherever it was made" {
+  set_time_limit(120s)
+  for (button, is_in_sheet) in [
+    ("Use clause 1", false),
+    ("Remove clause 2", false),
+    ("New supporters", false),
+    ("Remove gift 1", true),
+    ("Remove pledge 1", true),
+  ] {
+    tab = open_office()
+    if is_in_sheet {
+      tab.click("Maya Okafor")
+      tab.click("Gifts and pledges")
+    }
+
+    before = tab.stored(:local, "campaign")
+    tab.click(button)
+    after = tab.stored(:local, "campaign")
+    tab.press("ctrl+z")
+    expect after != before and tab.stored(:local, "campaign") == before
+    tab.press("ctrl+shift+z")
+    expect tab.stored(:local, "campaign") == after
+    tab.close()
+  }
+}
