@@ -1,4 +1,3 @@
-import widgets/shortcuts { Command }
 import widgets/toasts
 import widgets/tooltips
 import ./desk
@@ -7,33 +6,18 @@ import ./views/charts { Charts }
 import ./views/clause_list { ClauseList }
 import ./views/final_steps { FinalSteps }
 import ./views/friendly_figures { FriendlyFigures }
+import ./views/history_buttons { run_shortcut }
 import ./views/limit_field { LimitField }
 import ./views/masthead { Masthead }
 import ./views/summary { Summary }
 import ./views/supporter_sheet { SupporterSheet }
 import ./views/supporter_table { SupporterTable }
 
-type Shortcut = undo | redo
-
-const commands = [
-  Command { id: Shortcut.undo, label: "Undo", keys: "mod+z" },
-  Command { id: Shortcut.redo, label: "Redo", keys: "mod+shift+z" },
-]
-
 view Page() {
   // The range that was picked in the chart, to which the table is narrowed.
   var band: Band? = none
-  var listener = shortcuts.Listener()
 
-  fn press(key: KeyEvent) {
-    shortcut = @listener.press(key, commands) else return
-    match shortcut {
-      :undo => desk.step_back()
-      :redo => desk.step_forward()
-    }
-  }
-
-  <div class="desk" on.keydown={press(event)}>
+  <div class="desk" on.keydown={run_shortcut(event)}>
     <Masthead/>
     <main>
       <div class="rules">

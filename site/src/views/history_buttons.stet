@@ -1,5 +1,24 @@
 import icons { Icon }
+import widgets/shortcuts { Command }
 import ../desk
+
+type Shortcut = undo | redo
+
+const commands = [
+  Command { id: Shortcut.undo, label: "Undo", keys: "mod+z" },
+  Command { id: Shortcut.redo, label: "Redo", keys: "mod+shift+z" },
+]
+
+var listener = shortcuts.Listener()
+
+// A key never leaves a dialog, so each dialog calls this, as well as the page.
+pub fn run_shortcut(key: KeyEvent) {
+  shortcut = @listener.press(key, commands) else return
+  match shortcut {
+    :undo => desk.step_back()
+    :redo => desk.step_forward()
+  }
+}
 
 pub view HistoryButtons() {
   <button

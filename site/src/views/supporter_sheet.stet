@@ -8,7 +8,7 @@ import ../rules/money { dollars_text, usd_text }
 import ../rules/working
 import ./amounts { OutcomeMark }
 import ./giving_record { GivingRecord }
-import ./history_buttons { HistoryButtons }
+import ./history_buttons { HistoryButtons, run_shortcut }
 import ./room_ledger { RoomLedger }
 
 pub view SupporterSheet(entry: Entry) {
@@ -17,6 +17,7 @@ pub view SupporterSheet(entry: Entry) {
     class="working"
     aria-label={entry.supporter.name}
     on.close={desk.close_sheet()}
+    on.keydown={run_shortcut(event)}
   >
     <div class="parts">
       <header>
