@@ -40,6 +40,13 @@ pub fn open_campaign(chosen: Campaign) -> BrowserTab {
 
 pub fn open_office() -> BrowserTab { open_campaign(small_campaign()) }
 
+// Opens the small campaign in a tab that then misses another's save, as a frozen tab does.
+pub fn open_behind(newer: Campaign) -> BrowserTab {
+  tab = open_office()
+  tab.store(:local, "campaign", json.encode(newer), is_heard: false)
+  tab
+}
+
 pub fn enter(tab: BrowserTab, field: Str, text: Str) {
   tab.type(field, text)
   tab.press("enter")

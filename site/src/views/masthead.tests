@@ -1,5 +1,7 @@
 import test_tabs { BrowserTab, css, open_tab }
-import ../office { at_first, enter, open_campaign, open_office, small_campaign, suggested }
+import ../office {
+  at_first, enter, open_behind, open_campaign, open_office, small_campaign, suggested,
+}
 import ../rules/campaign
 import ../rules/clause { Clause }
 import ../rules/model { expected_lines }
@@ -157,6 +159,12 @@ test "a limit that was lowered in another tab counts in the download" {
   enter(second, "Contribution limit", "15")
   first.show()
   expect downloaded(first) == ["Noor Haddad,10,15,,15.00,15.00"]
+}
+
+test "a lower limit that this tab missed counts in the download" {
+  var newer = small_campaign()
+  newer.plan.limit = 15
+  expect downloaded(open_behind(newer)) == ["Noor Haddad,10,15,,15.00,15.00"]
 }
 
 test "a lower limit that couldn't be saved still counts in the download" {
