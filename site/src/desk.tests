@@ -1,5 +1,6 @@
-import test_tabs { css, open_tab }
-import ./office { at_first, enter, open_office, suggested }
+import json
+import test_tabs { BrowserTab, css, open_tab }
+import ./office { at_first, enter, open_behind, open_office, small_campaign, suggested }
 
 with test_tabs
 
@@ -99,5 +100,92 @@ test "the keys undo and redo a change wherever it was made" {
     tab.press("ctrl+shift+z")
     expect tab.stored(:local, "campaign") == after
     tab.close()
+  }
+}
+
+// What another tab made of the small campaign. Clause 2 and Olga have gone, and others have their
+// ids, as after a preset or New supporters.
+fn changed_elsewhere() -> Campaign {
+  var newer = small_campaign()
+  newer.plan.limit = 900
+  newer.plan.figures.listed = [7, 50]
+  newer.plan.clauses[1].action = :start_at(40)
+  newer.plan.clauses[2].action = :spread([50, 100, 300])
+  newer.supporters[0].add_gift(Gift { days_ago: 60, amount: 5 })
+  newer.supporters[2].name = "Uma Tran"
+  newer
+}
+
+fn open_record_behind(name: Str) -> BrowserTab {
+  tab = open_behind(changed_elsewhere())
+  tab.click(name)
+  tab.click("Gifts and pledges")
+  tab
+}
+
+// Closes the tab, and expects that it saved what the other tab did, with just this change.
+fn expect_added(tab: BrowserTab, make_change: fn(edit Campaign)) {
+  var both = changed_elsewhere()
+  make_change(edit both)
+  expect tab.stored(:local, "campaign") == json.encode(both)
+  tab.close()
+}
+
+fn expect_refused(tab: BrowserTab) {
+  expect tab.stored(:local, "campaign") == json.encode(changed_elsewhere())
+  expect tab.is_visible("Another tab had changed that. Check it, and try again.")
+  tab.close()
+}
+
+test "a tab that missed a save adds its own change, and erases nothing" {
+  set_time_limit(180s)
+  var tab = open_behind(changed_elsewhere())
+  enter(tab, "Smallest amount to ask for, in dollars", "12")
+  expect_added(tab, it => it.plan.smallest = 12)
+
+  tab = open_behind(changed_elsewhere())
+  enter(tab, "Days in clause 1", "6")
+  expect_added(tab, it => it.plan.clauses[0].audience = :recent(6))
+
+  tab = open_record_behind("Ravi Gill")
+  enter(tab, "Refund of gift 1", "680")
+  expect_added(tab, it => it.supporters[5].gifts[0].refunded = 680)
+
+  tab = open_behind(changed_elsewhere())
+  tab.click("Remove: $50")
+  expect_added(tab, it => it.plan.figures.listed = [7])
+
+  tab = open_behind(changed_elsewhere())
+  enter(tab, "Add a friendly figure", "7")
+  expect_added(tab, _ => {})
+}
+
+test "a tab that missed a save won't change a clause or a supporter that it hasn't shown" {
+  for (field, typed) in [
+    ("First percent in clause 3", "60"),
+    ("Gift in clause 2", "latest gift"),
+    ("Who clause 2 is for", "repeat givers"),
+  ] {
+    tab = open_behind(changed_elsewhere())
+    enter(tab, field, typed)
+    expect_refused(tab)
+  }
+
+  for button in ["Use clause 2", "Remove clause 2"] {
+    tab = open_behind(changed_elsewhere())
+    tab.click(button)
+    expect_refused(tab)
+  }
+
+  for field in ["Gift in dollars", "Dollars a month", "Refund of gift 1"] {
+    tab = open_record_behind("Olga Park")
+    enter(tab, field, "5")
+    expect_refused(tab)
+  }
+
+  for button in ["Remove gift 2", "Remove pledge 1"] {
+    tab = open_record_behind("Maya Okafor")
+    tab.click(button)
+    expect_refused(tab)
   }
 }
