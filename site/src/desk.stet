@@ -1,17 +1,17 @@
 // The page's state. Only the campaign is stored, and every suggestion is worked out from it.
 import storage
 import extra/undo
+import widgets/toasts
 import ./rules/campaign { Campaign, Entry }
 import ./rules/clause { Clause }
 import ./rules/spread
-import ./rules/supporter { Gift, Pledge, Supporter }
+import ./rules/supporter { Supporter }
 
 var history = undo.History<Campaign>.new(max_steps: 100)
 
 // Once another tab has saved, an Undo here would erase its work.
 live saved = storage.slot("campaign", campaign.sample(), on.outside_change: @history.clear())
 
-pub live whole_campaign = @saved.value
 pub live plan = @saved.value.plan
 pub live entries = @saved.value.entries()
 pub live totals = spread.totals(@entries)
@@ -19,48 +19,56 @@ pub live is_unreadable = @saved.is_unreadable
 pub live can_undo = @history.can_undo()
 pub live can_redo = @history.can_redo()
 
-pub fn change(make_change: pure fn(edit Campaign)) {
+// A tab that was frozen may have missed another's save, so whatever acts on the campaign asks this.
+pub fn newest() -> Campaign {
   @saved.read_again()
-  before = copy @saved.value
+  @saved.value
+}
+
+pub fn change(make_change: pure fn(edit Campaign)) {
+  before = newest()
   @saved.change(make_change)
   if @saved.value != before { @history.record(before) }
 }
 
 pub fn step_back() {
-  @saved.read_again()
-  var current = copy @saved.value
+  var current = newest()
   if @history.undo(edit current) { @saved.set(current) }
 }
 
 pub fn step_forward() {
-  @saved.read_again()
-  var current = copy @saved.value
+  var current = newest()
   if @history.redo(edit current) { @saved.set(current) }
 }
 
-pub fn change_clause(id: Int, make_change: pure fn(edit Clause)) {
-  change(it => it.plan.change_clause(id, make_change))
+// A change to a clause or a supporter is worked out from the one that was `seen` on the screen.
+// Another tab may have edited that since, or given its id to another, and then nothing is changed.
+fn change_if(is_as_seen: pure fn(Campaign) -> Bool, make_change: pure fn(edit Campaign)) {
+  if not is_as_seen(newest()) {
+    toasts.show("Another tab had changed that. Check it, and try again.", kind: :warning)
+    return
+  }
+
+  change(it => if is_as_seen(it) { make_change(edit it) })
 }
 
-pub fn change_supporter(id: Int, make_change: pure fn(edit Supporter)) {
-  change(it => {
-    if edit it.supporters.first_where(person => person.id == id) is some(found) {
-      make_change(edit found)
-    }
-  })
+pub fn change_clause(seen: Clause, make_change: pure fn(edit Clause)) {
+  change_if(it => it.plan.clauses.has(seen), it => it.plan.change_clause(seen.id, make_change))
 }
 
-// These three act only on the row that was `seen`, since another tab may have moved it.
-pub fn replace_gift(id: Int, at: Int, seen: Gift, changed: Gift) {
-  change_supporter(id, it => if it.gifts.get(at) == seen { it.gifts[at] = changed })
+pub fn remove_clause(seen: Clause) {
+  change_if(it => it.plan.clauses.has(seen), it => it.plan.remove_clause(seen.id))
 }
 
-pub fn remove_gift(id: Int, at: Int, seen: Gift) {
-  change_supporter(id, it => if it.gifts.get(at) == seen { _ = it.gifts.remove(at) })
-}
-
-pub fn remove_pledge(id: Int, at: Int, seen: Pledge) {
-  change_supporter(id, it => if it.pledges.get(at) == seen { _ = it.pledges.remove(at) })
+pub fn change_supporter(seen: Supporter, make_change: pure fn(edit Supporter)) {
+  change_if(
+    it => it.supporters.has(seen),
+    it => {
+      if edit it.supporters.first_where(person => person == seen) is some(found) {
+        make_change(edit found)
+      }
+    },
+  )
 }
 
 var followed_id: Int? = none

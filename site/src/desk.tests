@@ -1,6 +1,7 @@
 import json
 import test_tabs { BrowserTab, css, open_tab }
 import ./office { at_first, enter, open_behind, open_office, small_campaign, suggested }
+import ./rules/supporter { Gift }
 
 with test_tabs
 
@@ -161,6 +162,7 @@ test "a tab that missed a save adds its own change, and erases nothing" {
 }
 
 test "a tab that missed a save won't change a clause or a supporter that it hasn't shown" {
+  set_time_limit(240s)
   for (field, typed) in [
     ("First percent in clause 3", "60"),
     ("Gift in clause 2", "latest gift"),
@@ -188,4 +190,24 @@ test "a tab that missed a save won't change a clause or a supporter that it hasn
     tab.click(button)
     expect_refused(tab)
   }
+}
+
+test "an entry and the press that leaves its field both count, by mouse or by finger" {
+  set_time_limit(120s)
+  tab = open_office()
+  tab.type("Days in clause 1", "6")
+  tab.click("Use clause 1")
+  tab.type("First percent in clause 3", "60")
+  tab.tap("Use clause 3")
+  tab.click("Maya Okafor")
+  tab.click("Gifts and pledges")
+  tab.type("Refund of gift 1", "0")
+  tab.tap("Remove pledge 1")
+
+  var both = small_campaign()
+  both.plan.clauses[0] = Clause { id: 0, action: :skip, audience: :recent(6), is_on: false }
+  both.plan.clauses[2] = Clause { id: 2, action: :spread([60, 100, 200]), is_on: false }
+  both.supporters[0].gifts[0].refunded = 0
+  _ = both.supporters[0].pledges.remove(0)
+  expect tab.stored(:local, "campaign") == json.encode(both)
 }

@@ -8,10 +8,9 @@ import ./clause_fields { ActionFields, AudienceFields }
 pub view ClauseCard(clause: Clause) {
   place = desk.plan.clauses.find_where(other => other.id == clause.id) else return
   number = place + 1
-  id = clause.id
 
   <div
-    id="clause-{id}"
+    id="clause-{clause.id}"
     tabindex="-1"
     class="clause"
     class.off={not clause.is_on}
@@ -21,12 +20,12 @@ pub view ClauseCard(clause: Clause) {
     <ActionFields
       action={clause.action}
       number={number}
-      on.change={desk.change_clause(id, it => it.action = value)}
+      on.change={desk.change_clause(clause, it => it.action = value)}
     />
     <AudienceFields
       audience={clause.audience}
       number={number}
-      on.change={desk.change_clause(id, it => it.audience = value)}
+      on.change={desk.change_clause(clause, it => it.audience = value)}
     />
     <footer>
       <input
@@ -34,14 +33,14 @@ pub view ClauseCard(clause: Clause) {
         role="switch"
         aria-label="Use clause {number}"
         checked={clause.is_on}
-        on.change={desk.change_clause(id, it => it.is_on = checked)}
+        on.change={desk.change_clause(clause, it => it.is_on = checked)}
       />
       if clause.is_on { <Reach place={place}/> } else { <span class="reach">"Switched off"</span> }
       if desk.followed is some(entry) { <Trace entry={entry} place={place}/> }
       <button
         class="ghost icon small"
         aria-label="Remove clause {number}"
-        on.click={desk.change(it => it.plan.remove_clause(id))}
+        on.click={desk.remove_clause(clause)}
       >
         <Icon name={icons.trash_2}/>
       </button>

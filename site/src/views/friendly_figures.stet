@@ -32,7 +32,14 @@ fn option_for(figure: Dollars) -> Option {
   Option { value: "{figure}", label: dollars_text(figure) }
 }
 
+// Only what was added or removed here is changed, since another tab may have changed the rest.
 fn choose(options: [Option]) {
-  listed = options.filter_map(option => read_dollars(option.value)).sorted()
-  desk.change(it => it.plan.figures.listed = listed)
+  chosen = options.filter_map(option => read_dollars(option.value))
+  added = chosen.filter(figure => not desk.plan.figures.listed.has(figure))
+  removed = desk.plan.figures.listed.filter(figure => not chosen.has(figure))
+  desk.change(it => {
+    others =
+      it.plan.figures.listed.filter(figure => not added.has(figure) and not removed.has(figure))
+    it.plan.figures.listed = (others + added).sorted()
+  })
 }

@@ -20,32 +20,32 @@ pub view GivingRecord(person: Supporter) {
   </p>
   <h3>"Gifts"</h3>
   <ul class="gifts" tabindex="-1">
-    // With the size in its key, a row that moves up is a new one, so a double click can't remove
-    // it.
+    // The size is in the key, so that a double click can't also remove the row that moves up.
     for at, gift in person.gifts key (person.gifts.size, at) {
-      <GiftRow id={person.id} at={at} gift={gift}/>
+      <GiftRow person={person} at={at} gift={gift}/>
     }
     if person.gifts.is_empty() { <li class="muted">"They haven't given yet."</li> }
   </ul>
-  <GiftForm id={person.id}/>
+  <GiftForm person={person}/>
   <h3>"Pledges"</h3>
   <ul class="pledges" tabindex="-1">
     for at, pledge in person.pledges key (person.pledges.size, at) {
-      <PledgeRow id={person.id} at={at} pledge={pledge}/>
+      <PledgeRow person={person} at={at} pledge={pledge}/>
     }
     if person.pledges.is_empty() { <li class="muted">"They have no payments to come."</li> }
   </ul>
-  <PledgeForm id={person.id}/>
+  <PledgeForm person={person}/>
 }
 
-view GiftRow(id: Int, at: Int, gift: Gift) {
+view GiftRow(person: Supporter, at: Int, gift: Gift) {
   fn set_refund(refunded: Usd) {
     changed = gift.with_refund(refunded) else {
       toasts.show("A refund of this gift is from $0 to {usd_text(gift.amount)}.", kind: :warning)
       return
     }
 
-    desk.replace_gift(id, at, gift, changed)
+    place = at
+    desk.change_supporter(person, it => it.gifts[place] = changed)
   }
 
   <li>
@@ -63,14 +63,14 @@ view GiftRow(id: Int, at: Int, gift: Gift) {
     <button
       class="ghost icon small"
       aria-label="Remove gift {at + 1}"
-      on.click={desk.remove_gift(id, at, gift)}
+      on.click={desk.change_supporter(person, it => _ = it.gifts.remove(at))}
     >
       <Icon name={icons.trash_2}/>
     </button>
   </li>
 }
 
-view PledgeRow(id: Int, at: Int, pledge: Pledge) {
+view PledgeRow(person: Supporter, at: Int, pledge: Pledge) {
   <li>
     <p>
       <b>{usd_text(pledge.monthly)}</b>
@@ -79,20 +79,20 @@ view PledgeRow(id: Int, at: Int, pledge: Pledge) {
     <button
       class="ghost icon small"
       aria-label="Remove pledge {at + 1}"
-      on.click={desk.remove_pledge(id, at, pledge)}
+      on.click={desk.change_supporter(person, it => _ = it.pledges.remove(at))}
     >
       <Icon name={icons.trash_2}/>
     </button>
   </li>
 }
 
-view GiftForm(id: Int) {
+view GiftForm(person: Supporter) {
   var amount: Amount? = none
   var days_ago: DaysAgo? = 0
 
   fn add() {
     gift = Gift { amount: @amount else return, days_ago: @days_ago else return }
-    desk.change_supporter(id, it => it.add_gift(gift))
+    desk.change_supporter(person, it => it.add_gift(gift))
     @amount = none
   }
 
@@ -103,13 +103,13 @@ view GiftForm(id: Int) {
   </form>
 }
 
-view PledgeForm(id: Int) {
+view PledgeForm(person: Supporter) {
   var monthly: Amount? = none
   var payments_left: Payments? = 6
 
   fn add() {
     pledge = Pledge { monthly: @monthly else return, payments_left: @payments_left else return }
-    desk.change_supporter(id, it => it.pledges.push(pledge))
+    desk.change_supporter(person, it => it.pledges.push(pledge))
     @monthly = none
   }
 

@@ -37,7 +37,7 @@ fn replace_supporters() {
 }
 
 fn download() {
-  Files.download(File([mail_merge.csv_text(desk.whole_campaign)], "suggested-amounts.csv"))
+  Files.download(File([mail_merge.csv_text(desk.newest())], "suggested-amounts.csv"))
   letters = desk.totals.letters.with_noun("letter", "letters")
   toasts.show("The file has {letters}, under a limit of {usd_text(desk.plan.limit)}.")
 }

@@ -164,7 +164,9 @@ test "a limit that was lowered in another tab counts in the download" {
 test "a lower limit that this tab missed counts in the download" {
   var newer = small_campaign()
   newer.plan.limit = 15
-  expect downloaded(open_behind(newer)) == ["Noor Haddad,10,15,,15.00,15.00"]
+  tab = open_behind(newer)
+  expect downloaded(tab) == ["Noor Haddad,10,15,,15.00,15.00"]
+  expect tab.is_visible("The file has 1 letter, under a limit of $15.")
 }
 
 test "a lower limit that couldn't be saved still counts in the download" {
