@@ -137,10 +137,19 @@ proof fn place_is_rank(sizes: [Usd], place: Int) {
 
 // The gift goes before any others of its day, and so is the latest of them.
 pub fn Supporter.add_gift(edit self, gift: Gift) {
+  // Even a gift that's just like another takes its own room.
+  claim cents_counted(self) == cents_counted(old self) + cents_kept(gift)
+  claim @gifts.has(gift) and every earlier in old @gifts { @gifts.has(earlier) }
+
   @gifts.insert(@gifts.find_where(other => other.days_ago >= gift.days_ago) else @gifts.size, gift)
 }
 
 // Returns none unless the refund is from nothing up to the whole gift.
 pub fn Gift.with_refund(self, refunded: Usd) -> Gift? {
+  claim (result is none) == (refunded < 0 or refunded > @amount)
+  claim if result is some(gift) {
+    gift.days_ago == @days_ago and gift.amount == @amount and gift.refunded == refunded
+  }
+
   if 0 <= refunded <= @amount { Gift { ..self, refunded } } else { none }
 }
