@@ -15,7 +15,11 @@ A page on which a campaign's finance director builds the rules that choose three
 4. Pick a **supporter** to see their reply card, their room and each step of the working. You can give them a gift, a refund or a pledge there, and watch the amounts change.
 5. **Download** a CSV file with a row for each letter.
 
-What you type counts once you press Enter or leave the field. Undo goes back up to 100 changes, until you reload or another tab makes a change.
+A number counts once you press Enter or leave its field. A new friendly figure, gift or pledge needs Enter or its button, and Escape closes a supporter's sheet without a refund that you're still typing.
+
+A number in the rules that's refused stays in its field, marked in red, and stops the download. If you change something else first, the field may go back to its old value, with a notice that quotes what you typed.
+
+Undo goes back up to 100 changes, until you reload or another tab makes a change. A tab that has missed another's save catches up before it changes or downloads anything. If the clause or supporter that you were editing has changed, it says so and leaves your edit out.
 
 ## The rules that it keeps
 
@@ -33,17 +37,22 @@ What each clause does is **proved** too: who's in each group, which gift is the 
 
 The text of the mail-merge file is **proved**, for every campaign, to read back as CSV with its headings and then one row for each letter, in order. A row has that supporter's name, just their amounts, their room and the limit, and none of its amounts takes them past the limit. A name may have a ' added, so that a spreadsheet won't run it. That one such as =1+1 gets it is only tested.
 
-It's also proved that the working of anyone who isn't skipped ends at their amounts, and that each amount is in exactly one of the chart's ranges.
+It's also proved that the working of anyone who isn't skipped ends at their amounts, that each amount is in exactly one of the chart's ranges, that an added gift takes its full room, and that a refund is accepted exactly when it's from nothing up to its whole gift.
 
 **Where the proofs stop.** They cover calls that return. `suggest` is proved not to panic unless the sum of someone's gifts and pledges overflows, and elsewhere that's only tested. They rely on the claims of Stet's own libraries, such as its CSV writer. They're about the source in site/src/rules, and not the views or the JavaScript that's made from it.
 
 **Checked at run time:** the range of each number, and that a refund is within its gift, as it's typed or loaded.
 
-**Only tested:** that the controls change the right thing, where a new gift is listed, that Download saves the file for the campaign on the screen, saving, Undo, the charts' counts, the totals, the working's words and earlier steps, and all that the page draws. Most of those tests use figures that were worked out by hand. Downloads are also compared with a plain model of the rules, for all 240 supporters under each preset and for random campaigns.
+**Only tested:** that the controls change the right thing, where a new gift is listed, that Download saves the file for the newest campaign and waits for a refused number, the words of its headings, saving, two tabs, Undo, the charts' counts, the totals, the working's words and earlier steps, and all that the page draws. Most of those tests use figures that were worked out by hand. Downloads are also compared with a plain model of the rules, for all 240 supporters under each preset and for random campaigns.
 
-## An open question
+## Open questions
 
-Should the smallest amount count as a friendly figure? Today it doesn't. So if you set it to $110, a large giver with $120 of room gets no letter, since $100 is too small and $150 doesn't fit. Adding $110 to the friendly figures, or offering all the room, gives them one.
+1. **Should there be a ceiling on the second and third amounts, besides the limit?** Today there's none, and a tie moves up to the next friendly figure however far away that is. With only $25, $50 and $100 listed, the steady appeal asks a $100 giver for $100, $500 and $1,000. With none listed, it asks a $25 giver for $10, $500 and $1,000. The alternative is a smaller step when no figure is near.
+2. **Should a letter have three amounts whenever three could fit?** Today amounts that don't fit are replaced by one at most. So someone who gave $750 and has $750 of room is asked for just $750, and not for $250, $350 and $750.
+3. **Should the smallest amount count as a friendly figure?** Today it doesn't. So if you set it to $110, a large giver with $120 of room gets no letter, since $100 is too small and $150 doesn't fit. Adding $110 to the friendly figures, or offering all the room, gives them one.
+4. **Should someone whose gift was just refunded in full get a letter?** Today they do, as one yet to give, even if the gift was yesterday and recent givers are skipped. The alternative is to count them as recent.
+5. **Should the number fields take a $?** Today only the friendly figures do. The others use Stet's own reader, which refuses $500 but follows the browser's language, as in 1500,00. A reader of the page's own would take the $ and only American numbers.
+6. **Does saved work need more protection?** A preset or New supporters replaces what you made without asking, and Undo is gone after a reload. A browser that's killed can lose a minute of saves. Saved work that can't be read gives way to the sample and its $1,500 limit, with a warning that goes at your first change. The alternatives are to ask first, and to save the campaign to a file.
 
 ## Where the brief was silent
 
