@@ -9,6 +9,16 @@ test "a first visit has supporters and amounts to look at" {
   expect tab.count(css(".supporters .amount")) > 20
 }
 
+test "every letter on the first screen has three amounts" {
+  tab = open_tab("/")
+  expect tab.texts(css(".summary dd")) == ["205 of 240", "19", "8", "27", "$16,885 to $41,370"]
+  tab.click("Download for mail merge")
+  lines = tab.downloads()[0].text().lines()[1..]
+  expect lines.size == 205 and lines.all(line => not line.contains(",,"))
+  tab.type("Find a supporter", "Gus Lindqvist")
+  expect becomes_true(2s, () => suggested(tab) == ["$350 $500 $750"])
+}
+
 test "the table shows each supporter's gifts, pledges, room and amounts" {
   tab = open_office()
   expect tab.texts(css(".supporters tbody td")).chunks(6).map(cells => cells.join(" | ")) == [

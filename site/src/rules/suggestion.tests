@@ -1,5 +1,8 @@
+import ./asks { Fallback }
 import ./clause { Clause }
+import ./money { Amount }
 import ./people { giver, maya, newcomer }
+import ./presets { Preset }
 
 const usual = Plan {
   limit: 1000,
@@ -44,6 +47,43 @@ test "each outcome is told from the others" {
   expect suggest(usual, maya()).outcome() == :trimmed
   expect suggest(usual, giver([990.01])).outcome() == :no_room
   expect suggest(usual, giver([1000], days_ago: 30)).outcome() == :skipped
+}
+
+// The rules on the first screen.
+const steady = Plan { clauses: Preset.steady.clauses() }
+
+// The reply card of someone with this one gift.
+fn card(plan: Plan, gift: Amount, fallback: Fallback = :friendly) -> List<Int> {
+  suggest(Plan { ..plan, fallback }, giver([gift])).amounts
+}
+
+test "a card is filled from below the one amount that fits" {
+  suggested = suggest(steady, giver([750]))
+  expect suggested.wanted == [750, 1000, 2000] and suggested.outcome() == :trimmed
+  expect card(steady, 750) == [350, 500, 750]
+  expect card(steady, 750, :all_room) == [350, 500, 750]
+  expect card(steady, 750, :nothing) == [750]
+}
+
+test "a card is filled when none of its amounts fits" {
+  expect card(steady, 1379.50) == [50, 75, 100]
+  expect card(steady, 1379.50, :all_room) == [75, 100, 120]
+  expect card(steady, 1379.50, :nothing) == []
+}
+
+test "a third amount goes above the two that fit if it can, and otherwise below" {
+  expect suggest(steady, giver([100])).wanted == [100, 150, 250]
+  expect card(Plan { ..steady, limit: 330 }, 100) == [100, 150, 200]
+  expect card(Plan { ..steady, limit: 270 }, 100) == [75, 100, 150]
+  expect card(Plan { ..steady, limit: 270 }, 100, :all_room) == [100, 150, 170]
+}
+
+test "the smallest amount fills a card, though it isn't a friendly figure" {
+  raised = Plan { ..steady, smallest: 110 }
+  expect card(raised, 1340) == [110, 150]
+  expect card(raised, 1380) == [110]
+  expect card(raised, 1380, :all_room) == [110, 120]
+  for fallback in Fallback.all { expect card(raised, 1390.01, fallback) == [] }
 }
 
 // The proofs say nothing of a call that panics, so this runs any plan at all.
