@@ -97,9 +97,18 @@ fn final_amounts(rules: Plan, draft: [Int], room: Int) -> List<Int> {
     if wanted[at] <= wanted[at - 1] { wanted[at] = rounded(rules, wanted[at - 1] + 1, :up) }
   }
 
-  kept = wanted.filter(cents => cents <= room)
-  if kept.size == 3 or room < 0 or rules.fallback == :nothing { return kept }
+  var card = wanted.filter(cents => cents <= room)
+  if card.size == 3 or room < 0 or rules.fallback == :nothing { return card }
 
-  extra = if rules.fallback == :friendly { rounded(rules, room, :down) } else { room - room % 100 }
-  if extra >= rules.smallest * 100 and extra > (kept.last() else 0) { kept + [extra] } else { kept }
+  var offers: List<Int> = if rules.fallback == :all_room { [room - room % 100] } else { [] }
+  multiples = List.filled_by(room / 50_000, at => (at + 1) * 50_000)
+  figures = (rules.figures.listed + [rules.smallest]).map(dollars => Int(dollars) * 100) + multiples
+  offers += figures.sorted().reversed()
+  for cents in offers {
+    if card.size < 3 and rules.smallest * 100 <= cents <= room and not card.has(cents) {
+      card.push(cents)
+    }
+  }
+
+  card.sorted()
 }

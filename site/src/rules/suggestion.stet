@@ -109,17 +109,13 @@ pub fn suggest(plan: Plan, supporter: Supporter) -> Suggestion {
       )
   }
 
-  // However high the clauses aim, they can't cost a letter to someone who has room for a sum that
-  // the fallback can offer.
-  claim if not is_skipped(plan, supporter) and result.amounts.is_empty() {
-    match plan.fallback {
-      :friendly => every dollars: Int {
-        if dollars >= plan.smallest and is_friendly(plan.figures, dollars) {
-          dollars * 100 > cents_left
-        }
-      }
-      :all_room => plan.smallest * 100 > cents_left
-      :nothing => every amount in result.wanted { amount * 100 > cents_left }
+  // However high the clauses aim, a card is short only for lack of room, unless amounts are to be
+  // left out. A short one holds the smallest amount and each friendly figure above it that fits.
+  claim if not is_skipped(plan, supporter) and plan.fallback != :nothing and result.amounts.size < 3 {
+    every dollars: Int {
+      is_figure = dollars == plan.smallest
+        or (dollars > plan.smallest and is_friendly(plan.figures, dollars))
+      if is_figure and dollars * 100 <= cents_left { result.amounts.has(dollars) }
     }
   }
 
