@@ -27,17 +27,17 @@ test "the table shows each supporter's gifts, pledges, room and amounts" {
     "Olga Park | $60 | $0 | $940 | $25 $50 $100 | All three fit",
     "Pat Dunne | $0 | $1,100 | −$100 | No letter | Nothing fits",
     "Quinn Ito | $40 | $0 | $960 | No letter | Skipped",
-    "Ravi Gill | $880 | $0 | $120 | $100 | Trimmed to fit",
+    "Ravi Gill | $880 | $0 | $120 | $50 $75 $100 | Trimmed to fit",
   ]
 }
 
 test "a lower limit takes amounts away, and is still there after a reload" {
   tab = open_office()
   enter(tab, "Contribution limit", "830.49")
-  expect suggested(tab)[0] == "$150 $200" and suggested(tab)[5] == "No letter"
+  expect suggested(tab)[0] == "$100 $150 $200" and suggested(tab)[5] == "No letter"
   enter(tab, "Contribution limit", "830.50")
   tab.reload()
-  expect suggested(tab)[0] == "$150 $250"
+  expect suggested(tab)[0] == "$150 $200 $250"
 }
 
 test "a limit may have a comma" {
@@ -97,5 +97,5 @@ test "the suggested amounts sort by the largest, and those with no letter go las
   tab = open_office()
   tab.click("Suggested")
   expect suggested(tab)
-    == ["$10 $15 $20", "$25 $50 $100", "$100", "$150 $250 $350", "No letter", "No letter"]
+    == ["$10 $15 $20", "$25 $50 $100", "$50 $75 $100", "$150 $250 $350", "No letter", "No letter"]
 }

@@ -8,7 +8,7 @@ import ./rules/plan { Plan }
 import ./rules/supporter { Gift, Pledge, Supporter }
 
 // Maya is trimmed to fit, Noor has never given, Olga has room for all three amounts, Pat is pledged
-// past the limit, Quinn gave last week, and Ravi has room for just one amount.
+// past the limit, Quinn gave last week, and Ravi has room for none of his own amounts.
 pub fn small_campaign() -> Campaign {
   Campaign {
     plan: Plan {
@@ -56,5 +56,5 @@ pub fn enter(tab: BrowserTab, field: Str, text: Str) {
 pub fn suggested(tab: BrowserTab) -> List<Text> { tab.texts(css(".supporters .amounts")) }
 
 pub const at_first: List<Text> = [
-  "$150 $250 $350", "$10 $15 $20", "$25 $50 $100", "No letter", "No letter", "$100",
+  "$150 $250 $350", "$10 $15 $20", "$25 $50 $100", "No letter", "No letter", "$50 $75 $100",
 ]

@@ -9,7 +9,7 @@ pub type DraftAmount = Usd where 0 <= it <= 1_000_000_000
 // The three amounts as the clauses have them. They may be equal, or out of order.
 pub type Draft = [DraftAmount; 3]
 
-// What takes the place of amounts that don't fit.
+// What fills a card when an amount doesn't fit. `all_room` goes on to friendly figures too.
 pub type Fallback = friendly | all_room | nothing
 
 pub spec fn is_rising(amounts: [Int]) -> Bool {
@@ -62,23 +62,25 @@ pub fn separate(draft: Draft, smallest: Dollars, figures: Figures) -> List<Int> 
   [low, middle, high]
 }
 
-// Whether the fallback could ask for this sum, in this much room.
-pub spec fn can_offer(
+// Whether the fallback could add this sum to a card, in this much room.
+spec fn can_offer(
   dollars: Int,
   cents_left: Int,
   smallest: Int,
   figures: Figures,
   fallback: Fallback,
 ) -> Bool {
+  is_figure = dollars == smallest or is_friendly(figures, dollars)
   smallest <= dollars and dollars * 100 <= cents_left and match fallback {
-    :friendly => is_friendly(figures, dollars)
-    :all_room => true
+    :friendly => is_figure
+    :all_room => is_figure or (dollars + 1) * 100 > cents_left
     :nothing => false
   }
 }
 
-// Whether `amounts` is what's left of `wanted` in this much room. Those that fit stay. If any
-// doesn't, the largest sum that can be offered follows them, provided that it's above them.
+// Whether `amounts` is the card for `wanted` in this much room. Those that fit stay, and the rest
+// are sums that can be offered. Such a sum is passed over only if the card is full, and all that
+// was added is larger. Only one list is.
 pub spec fn is_fitted(
   amounts: [Int],
   wanted: [Int],
@@ -87,16 +89,17 @@ pub spec fn is_fitted(
   figures: Figures,
   fallback: Fallback,
 ) -> Bool {
-  kept = wanted.filter(amount => amount * 100 <= cents_left)
-  if kept.size == wanted.size { return amounts == wanted }
-
-  top = amounts.last() else 0
-  is_replaced = amounts == kept + [top]
-    and top > (kept.last() else 0)
-    and can_offer(top, cents_left, smallest, figures, fallback)
-  (amounts == kept or is_replaced) and every dollars: Int {
-    if can_offer(dollars, cents_left, smallest, figures, fallback) { dollars <= top }
-  }
+  amounts.size <= 3
+    and is_rising(amounts)
+    and (every amount in wanted { amounts.has(amount) == (amount * 100 <= cents_left) })
+    and (every amount in amounts {
+      wanted.has(amount) or can_offer(amount, cents_left, smallest, figures, fallback)
+    })
+    and every dollars: Int {
+      if can_offer(dollars, cents_left, smallest, figures, fallback) and not amounts.has(dollars) {
+        amounts.size == 3 and every amount in amounts { wanted.has(amount) or amount > dollars }
+      }
+    }
 }
 
 pub fn fit(
@@ -111,27 +114,25 @@ pub fn fit(
   claim result.size <= 3 and is_rising(result)
 
   // An amount that fits is never dropped or changed.
-  claim every at in 0..3 {
-    if wanted[at] * 100 <= room.units { result.get(at) == wanted[at] }
+  claim every amount in wanted {
+    if amount * 100 <= room.units { result.has(amount) }
   }
 
   claim is_fitted(result, wanted, room.units, smallest, figures, fallback)
   claim never panics
 
   most = whole_dollars(room)
-  var amounts = List<Int>()
-  for amount in wanted {
-    if amount <= most { amounts.push(amount) }
+  var amounts = wanted.filter(amount => amount <= most)
+  if fallback == :nothing { return amounts }
+
+  // Each sum that can be offered is tried in turn, from the largest down.
+  var ceiling = most
+  while amounts.size < 3 and ceiling >= smallest {
+    is_all_room = fallback == :all_room and ceiling == most
+    offer = if is_all_room { most } else { max(figures.at_most(ceiling), smallest) }
+    if not amounts.has(offer) { amounts.push(offer) }
+    ceiling = offer - 1
   }
 
-  if amounts.size == wanted.size { return amounts }
-
-  top = match fallback {
-    :friendly => figures.at_most(most)
-    :all_room => most
-    :nothing => return amounts
-  }
-
-  if top >= smallest and amounts.all(amount => amount < top) { amounts.push(top) }
-  amounts
+  amounts.sorted()
 }

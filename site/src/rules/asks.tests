@@ -33,21 +33,27 @@ test "an amount that's a cent too large gives way" {
   expect fitted(299.99, :nothing) == [50, 200]
 }
 
-test "a fallback that wouldn't rise is left out" {
-  expect fitted(240, :friendly) == [50, 200]
-  expect fitted(200.75, :all_room) == [50, 200]
+test "a figure may go between those that were kept, and none is added twice" {
+  expect fitted(240, :friendly) == [50, 100, 200]
+  expect fitted(200.75, :all_room) == [50, 100, 200]
+  expect fitted(100.75, :all_room) == [25, 50, 100]
 }
 
-test "a fallback can be the only amount, unless it's under the smallest" {
-  expect fitted(49, :friendly) == [25]
+test "a card is filled as far down as the smallest amount, and no further" {
+  expect fitted(49, :friendly) == [20, 25]
   expect fitted(20, :all_room) == [20]
-  expect fitted(24, :friendly) == []
+  expect fitted(24, :friendly) == [20]
+  expect fitted(19.99, :friendly) == []
   expect fitted(19.99, :all_room) == []
 }
 
-test "a large giver with $120 of room is asked for one amount" {
-  expect fit([500, 750, 1000], 120, 20, listed, :friendly) == [100]
-  expect fit([500, 750, 1000], 120, 20, listed, :all_room) == [120]
+test "a large giver with $120 of room is asked for three amounts" {
+  expect fit([500, 750, 1000], 120, 20, listed, :friendly) == [25, 50, 100]
+  expect fit([500, 750, 1000], 120, 20, listed, :all_room) == [50, 100, 120]
+}
+
+test "multiples of $500 fill a card too" {
+  expect fit([2000, 3000, 5000], 1499.99, 20, listed, :friendly) == [250, 500, 1000]
 }
 
 test "someone at or past the limit is asked for nothing" (fallback: Fallback) {

@@ -84,11 +84,14 @@ pub fn suggest(plan: Plan, supporter: Supporter) -> Suggestion {
     }
   }
 
-  // Anyone else gets all three amounts, unless the largest doesn't fit. Those that do fit stay.
+  // Anyone else gets their own three amounts, unless the largest doesn't fit. Those that do fit
+  // stay.
   claim if not is_skipped(plan, supporter) {
-    result.wanted.size == 3 and every at in 0..3 {
-      if result.wanted[at] * 100 <= cents_left { result.amounts.get(at) == result.wanted[at] }
-    }
+    result.wanted.size == 3
+      and (result.amounts == result.wanted or result.wanted[2] * 100 > cents_left)
+      and every amount in result.wanted {
+        if amount * 100 <= cents_left { result.amounts.has(amount) }
+      }
   }
 
   // The amounts are the ones that the plan calls for. The clauses run in order as far as the first
@@ -111,10 +114,12 @@ pub fn suggest(plan: Plan, supporter: Supporter) -> Suggestion {
 
   // However high the clauses aim, a card is short only for lack of room, unless amounts are to be
   // left out. A short one holds the smallest amount and each friendly figure above it that fits.
-  claim if not is_skipped(plan, supporter) and plan.fallback != :nothing and result.amounts.size < 3 {
+  claim if not is_skipped(plan, supporter)
+      and plan.fallback != :nothing
+      and result.amounts.size < 3 {
     every dollars: Int {
-      is_figure = dollars == plan.smallest
-        or (dollars > plan.smallest and is_friendly(plan.figures, dollars))
+      is_figure =
+        dollars == plan.smallest or (dollars > plan.smallest and is_friendly(plan.figures, dollars))
       if is_figure and dollars * 100 <= cents_left { result.amounts.has(dollars) }
     }
   }

@@ -39,7 +39,7 @@ test "amounts that are scaled out of all reach still leave a letter" {
   clauses = List.filled_by(12, id => Clause { id, action: :scale(1000) })
   suggested = suggest(Plan { limit: 1000, clauses }, giver([880]))
   expect suggested.wanted == [1_000_000_000, 1_000_000_500, 1_000_001_000]
-  expect suggested.amounts == [100]
+  expect suggested.amounts == [50, 75, 100]
 }
 
 test "each outcome is told from the others" {

@@ -56,9 +56,9 @@ fn fitting_note(plan: Plan, suggestion: Suggestion) -> Text {
 
   verb = if dropped.size == 1 { "doesn't" } else { "don't" }
   loss = "{listed(dropped)} {verb} fit in the {room} that's left"
-  added = suggestion.amounts.first_where(amount => not suggestion.wanted.has(amount))
-  if added is some(amount) {
-    return "{loss}, so {dollars_text(amount)} is offered instead."
+  added = suggestion.amounts.filter(amount => not suggestion.wanted.has(amount))
+  if not added.is_empty() {
+    return "{loss}, so {listed(added)} {if added.size == 1 { "is" } else { "are" }} offered instead."
   }
 
   if plan.fallback == :nothing {

@@ -4,8 +4,8 @@ import ../desk
 import ../rules/asks { Fallback }
 
 table fallback_text(fallback: Fallback) -> Str {
-  :friendly => "Offer the largest friendly figure that fits"
-  :all_room => "Offer all the room that's left"
+  :friendly => "Fill the card with friendly figures that fit"
+  :all_room => "Offer all the room, then fill with friendly figures"
   :nothing  => "Just leave it out"
 }
 

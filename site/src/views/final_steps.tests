@@ -1,14 +1,31 @@
 import test_tabs
-import ../office { enter, open_office, suggested }
+import ../office { at_first, enter, open_office, suggested }
 
 with test_tabs
 
 test "each fallback does what it says" {
   tab = open_office()
-  tab.type("When an amount doesn't fit", "Offer all the room that's left")
-  expect suggested(tab)[0] == "$150 $250 $419" and suggested(tab)[5] == "$120"
+  tab.type("When an amount doesn't fit", "Offer all the room, then fill with friendly figures")
+  expect suggested(tab)[0] == "$150 $250 $419" and suggested(tab)[5] == "$75 $100 $120"
   tab.type("When an amount doesn't fit", "Just leave it out")
   expect suggested(tab)[0] == "$150 $250" and suggested(tab)[5] == "No letter"
+  tab.type("When an amount doesn't fit", "Fill the card with friendly figures that fit")
+  expect suggested(tab) == at_first
+}
+
+test "a saved campaign keeps its choice" {
+  for (saved, card) in [
+    ("friendly", "$50 $75 $100"),
+    ("all_room", "$75 $100 $120"),
+    ("nothing", "No letter"),
+  ] {
+    tab = open_office()
+    text = tab.stored(:local, "campaign") else panic("it was just stored")
+    tab.store(:local, "campaign", text.replace(`"fallback":"friendly"`, "\"fallback\":\"{saved}\""))
+    tab.reload()
+    expect tab.value("When an amount doesn't fit") == saved and suggested(tab)[5] == card
+    tab.close()
+  }
 }
 
 test "the smallest amount lifts some letters, and stops one that has less room" {

@@ -59,9 +59,9 @@ test "a pledge takes room from one supporter, once" {
   tab = open_record("Olga Park")
   tab.type("Dollars a month", "145")
   tab.double_click("Add pledge")
-  expect room(tab) == "$70" and card(tab) == "$25 $50"
+  expect room(tab) == "$70" and card(tab) == "$25 $35 $50"
   tab.reload()
-  expect suggested(tab) == at_first[..2] + ["$25 $50"] + at_first[3..]
+  expect suggested(tab) == at_first[..2] + ["$25 $35 $50"] + at_first[3..]
 }
 
 test "an old gift raises the amounts, and one today stops the letter" {

@@ -27,7 +27,7 @@ test "the download has every letter, however the table is narrowed" {
     "Maya Okafor,150,250,350,419.50,1000.00",
     "Noor Haddad,10,15,20,1000.00,1000.00",
     "Olga Park,25,50,100,940.00,1000.00",
-    "Ravi Gill,100,,,120.00,1000.00",
+    "Ravi Gill,50,75,100,120.00,1000.00",
   ]
 }
 
@@ -135,10 +135,10 @@ test "the download and the table agree with the plain model, on random campaigns
 test "each download has the latest refund, pledge, gift or Undo" {
   set_time_limit(120s)
   tab = open_office()
-  expect downloaded(tab).last() == "Ravi Gill,100,,,120.00,1000.00"
+  expect downloaded(tab).last() == "Ravi Gill,50,75,100,120.00,1000.00"
   for (field, typed, last_line) in [
     ("Refund of gift 1", "680", "Ravi Gill,100,200,350,800.00,1000.00"),
-    ("Dollars a month", "100", "Ravi Gill,100,200,,200.00,1000.00"),
+    ("Dollars a month", "100", "Ravi Gill,100,150,200,200.00,1000.00"),
     ("Gift in dollars", "5", "Olga Park,25,50,100,940.00,1000.00"),
   ] {
     tab.click("Ravi Gill")
@@ -149,7 +149,7 @@ test "each download has the latest refund, pledge, gift or Undo" {
   }
 
   tab.click("Undo")
-  expect downloaded(tab).last() == "Ravi Gill,100,200,,200.00,1000.00"
+  expect downloaded(tab).last() == "Ravi Gill,100,150,200,200.00,1000.00"
 }
 
 test "a limit that was lowered in another tab counts in the download" {

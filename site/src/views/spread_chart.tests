@@ -5,7 +5,7 @@ with test_tabs
 
 test "the summary counts the letters and adds up their amounts" {
   tab = open_office()
-  expect tab.texts(css(".summary dd")) == ["4 of 6", "2", "1", "1", "$285 to $570"]
+  expect tab.texts(css(".summary dd")) == ["4 of 6", "2", "1", "1", "$235 to $570"]
   enter(tab, "Contribution limit", "500")
   expect tab.texts(css(".summary dd")) == ["2 of 6", "0", "3", "1", "$35 to $120"]
 }
@@ -16,8 +16,8 @@ test "each band counts the first, second and third amounts in it" {
   expect labels == [
     "$1–15: 1 first, 1 second, 0 third",
     "$16–25: 1 first, 0 second, 1 third",
-    "$26–50: 0 first, 1 second, 0 third",
-    "$51–100: 1 first, 0 second, 1 third",
+    "$26–50: 1 first, 1 second, 0 third",
+    "$51–100: 0 first, 1 second, 2 third",
     "$101–250: 1 first, 1 second, 0 third",
     "$251–500: 0 first, 0 second, 1 third",
     "$501–1,000: 0 first, 0 second, 0 third",
@@ -40,7 +40,7 @@ test "picking a band lists its supporters, until it's picked again or cleared" {
   tab = open_office()
   band = css(".band:nth-child(4)")
   tab.click(band)
-  expect suggested(tab) == ["$25 $50 $100", "$100"]
+  expect suggested(tab) == ["$25 $50 $100", "$50 $75 $100"]
   tab.click(band)
   expect suggested(tab) == at_first
   tab.click(css(".band:last-child"))

@@ -48,19 +48,20 @@ test "the working stops at a skip, and another sheet can be opened after it" {
   tab.click("Close")
   tab.click("Ravi Gill")
   expect tab.is_visible(
-    "$350, $750 and $1,500 don't fit in the $120 that's left, so $100 is offered instead."
+    "$350, $750 and $1,500 don't fit in the $120 that's left, so $50, $75 and $100 are offered instead."
   )
 }
 
 test "the working says why nothing took a lost amount's place" {
   tab = open_office()
   enter(tab, "Contribution limit", "120")
+  enter(tab, "Smallest amount to ask for, in dollars", "50")
   tab.click("Olga Park")
   expect tab.is_visible(
-    "$100 doesn't fit in the $60 that's left, and there's no other figure to offer."
+    "$75 and $100 don't fit in the $60 that's left, and there's no other figure to offer."
   )
   tab.click("Close")
   tab.type("When an amount doesn't fit", "Just leave it out")
   tab.click("Olga Park")
-  expect tab.is_visible("$100 doesn't fit in the $60 that's left.")
+  expect tab.is_visible("$75 and $100 don't fit in the $60 that's left.")
 }
