@@ -47,25 +47,38 @@ fn clause_step(clause: Clause, effect: Effect) -> Step {
 
 fn fitting_note(plan: Plan, suggestion: Suggestion) -> Text {
   room = usd_text(suggestion.room)
-  if suggestion.room < 0 {
-    return "Gifts and pledges are already {usd_text(-suggestion.room)} past it."
-  }
-
   dropped = suggestion.wanted.filter(amount => not suggestion.amounts.has(amount))
   if dropped.is_empty() { return "All three fit in the {room} that's left." }
 
-  verb = if dropped.size == 1 { "doesn't" } else { "don't" }
-  loss = "{listed(dropped)} {verb} fit in the {room} that's left"
-  added = suggestion.amounts.filter(amount => not suggestion.wanted.has(amount))
-  if not added.is_empty() {
-    return "{loss}, so {listed(added)} {if added.size == 1 { "is" } else { "are" }} offered instead."
+  loss = if dropped.size == 1 {
+    "{listed(dropped)} doesn't fit"
+  } else {
+    "{listed(dropped)} don't fit"
   }
 
-  if plan.fallback == :nothing {
-    "{loss}."
-  } else {
-    "{loss}, and there's no other figure to offer."
+  if suggestion.room < 0 {
+    return "Gifts and pledges are already {usd_text(-suggestion.room)} past it. {loss}."
   }
+
+  added = suggestion.amounts.filter(amount => not suggestion.wanted.has(amount))
+  gain = match added.size {
+    0 => ""
+    1 => ", so {listed(added)} is offered instead"
+    else => ", so {listed(added)} are offered instead"
+  }
+
+  note = "{loss} in the {room} that's left{gain}."
+  if suggestion.amounts.size == 3 { note } else { "{note} {why_short(plan, suggestion.room)}" }
+}
+
+fn why_short(plan: Plan, room: Usd) -> Text {
+  smallest = dollars_text(plan.smallest)
+  if room < Usd(plan.smallest) {
+    return "There's no room even for the smallest amount, {smallest}."
+  }
+
+  if plan.fallback == :nothing { return "You chose to just leave out what doesn't fit." }
+  "No other friendly figure fits, from the smallest amount of {smallest} up."
 }
 
 fn listed(amounts: [Int]) -> Text {

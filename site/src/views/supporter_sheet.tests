@@ -35,7 +35,8 @@ test "someone who's pledged past the limit has no reply card" {
   tab = open_sheet("Pat Dunne")
   expect tab.count(css(".reply-card")) == 0
   expect tab.texts(css(".steps small"))[2] == "They have no gift to start from."
-  expect tab.texts(css(".steps small")).last() == "Gifts and pledges are already $100 past it."
+  expect tab.texts(css(".steps small")).last()
+    == "Gifts and pledges are already $100 past it. $10, $15 and $20 don't fit."
   expect tab.attribute(css(".room-bar i"), "style") == "left: 90.9%;"
 }
 
@@ -58,10 +59,12 @@ test "the working says why nothing took a lost amount's place" {
   enter(tab, "Smallest amount to ask for, in dollars", "50")
   tab.click("Olga Park")
   expect tab.is_visible(
-    "$75 and $100 don't fit in the $60 that's left, and there's no other figure to offer."
+    "$75 and $100 don't fit in the $60 that's left. No other friendly figure fits, from the smallest amount of $50 up."
   )
   tab.click("Close")
   tab.type("When an amount doesn't fit", "Just leave it out")
   tab.click("Olga Park")
-  expect tab.is_visible("$75 and $100 don't fit in the $60 that's left.")
+  expect tab.is_visible(
+    "$75 and $100 don't fit in the $60 that's left. You chose to just leave out what doesn't fit."
+  )
 }
