@@ -1,5 +1,6 @@
 import ./asks { Fallback }
 import ./clause { Clause }
+import ./figures { Figures }
 import ./money { Amount }
 import ./people { giver, maya, newcomer }
 import ./presets { Preset }
@@ -84,6 +85,18 @@ test "the smallest amount fills a card, though it isn't a friendly figure" {
   expect card(raised, 1380) == [110]
   expect card(raised, 1380, :all_room) == [110, 120]
   for fallback in Fallback.all { expect card(raised, 1390.01, fallback) == [] }
+}
+
+test "a tie doubles when the next friendly figure is far off" {
+  sparse = Plan { ..steady, figures: Figures { listed: [25, 50, 100] } }
+  expect card(sparse, 100) == [100, 200, 400]
+  expect card(Plan { ..sparse, limit: 400 }, 100) == [50, 100, 200]
+  expect card(Plan { ..steady, figures: Figures { listed: [] } }, 25) == [10, 20, 40]
+}
+
+test "a tie goes to the next friendly figure when that's nearer than double" {
+  expect card(Plan {}, 25) == [10, 15, 20]
+  expect card(Plan { smallest: 2 }, 25) == [2, 4, 5]
 }
 
 // The proofs say nothing of a call that panics, so this runs any plan at all.
