@@ -94,7 +94,8 @@ fn final_amounts(rules: Plan, draft: [Int], room: Int) -> List<Int> {
   var wanted = draft.map(cents => (cents + 50) / 100 * 100).sorted()
   wanted[0] = max(wanted[0], rules.smallest * 100)
   for at in 1..3 {
-    if wanted[at] <= wanted[at - 1] { wanted[at] = rounded(rules, wanted[at - 1] + 1, :up) }
+    before = wanted[at - 1]
+    if wanted[at] <= before { wanted[at] = min(rounded(rules, before + 1, :up), before * 2) }
   }
 
   var card = wanted.filter(cents => cents <= room)
