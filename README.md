@@ -27,7 +27,8 @@ These are **proved** of `suggest`, in site/src/rules/suggestion.stet, for every 
 
 - A supporter's gifts, less their refunds, plus their pledge payments to come, plus any one suggested amount, is never more than the limit.
 - There are at most three amounts. They're distinct and rising, and none is under the smallest amount that you set.
-- Anyone who isn't skipped has three amounts before the limit is applied. They're what the clauses leave, run from the top, taken to the nearest dollar and put in order. The first is lifted to the smallest amount if it's under that, and one that isn't above the one before moves to the first friendly figure that is.
+- Anyone who isn't skipped has three amounts before the limit is applied. They're what the clauses leave, run from the top, taken to the nearest dollar and put in order. The first is lifted to the smallest amount if it's under that, and one that isn't above the one before moves to the first friendly figure that is, or to double the one before, whichever is less.
+- So breaking a tie never more than doubles the amount before it. Amounts that the clauses set apart stay, however far apart they are.
 - If all three fit, they're the card. Otherwise each one that fits is kept, and with "Just leave it out" nothing is added.
 - Under the other two choices the card is filled, largest first, until it has three amounts or there's nothing left to add. What's added is all the room in whole dollars, if you chose that, and then friendly figures that fit and aren't on the card. For this alone, the smallest amount counts as a friendly figure.
 - So however high the clauses aim, a card is short only for lack of room. Unless you chose to leave amounts out, someone who isn't skipped has fewer than three only when their card holds every friendly figure that fits, from the smallest amount up, and the smallest amount itself if it fits.
@@ -66,7 +67,7 @@ It's also proved that the working of anyone who isn't skipped ends at their amou
 - Gifts are dated in days before the mailing, so they don't age. "In the last 14 days" includes the 14th.
 - Everyone begins at the smallest amount, so someone whom no clause starts still gets a letter.
 - Scaling is to the nearest cent, with half a cent going up, and stops at $1,000,000,000.
-- Letters ask for whole dollars. If two amounts tie, the later moves up to the next friendly figure. Every multiple of $500 is friendly, and halfway rounds up. That includes $0, so a small amount can round to nothing before it's lifted to the smallest amount.
+- Letters ask for whole dollars. Every multiple of $500 is friendly, and halfway rounds up. That includes $0, so a small amount can round to nothing before it's lifted to the smallest amount.
 
 ## The code
 

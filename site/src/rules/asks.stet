@@ -17,11 +17,11 @@ pub spec fn is_rising(amounts: [Int]) -> Bool {
 }
 
 // Whether `placed` is where an amount belongs. It stays if it's above the one before it, and
-// otherwise goes to the first friendly figure that is.
+// otherwise goes to the first friendly figure that is, or to double that one if that comes first.
 spec fn is_placed(placed: Int, amount: Int, before: Int, figures: Figures) -> Bool {
   if amount > before { return placed == amount }
-  placed > before
-    and is_friendly(figures, placed)
+  before < placed <= 2 * before
+    and (is_friendly(figures, placed) or placed == 2 * before)
     and every passed in before + 1..placed { not is_friendly(figures, passed) }
 }
 
@@ -42,8 +42,11 @@ pub spec fn is_separated(wanted: [Int], draft: Draft, smallest: Int, figures: Fi
 
 fn nearest_dollar(amount: Usd) -> Int { whole_dollars(amount + 0.50) }
 
-// Puts the amounts in order, in whole dollars. One that isn't above the one before it moves up to
-// the next friendly figure, so a tie never costs a letter one of its amounts.
+// The next friendly figure may be hundreds of dollars away, so a tie at most doubles.
+fn break_tie(before: Int, figures: Figures) -> Int { min(figures.above(before), 2 * before) }
+
+// Puts the amounts in order, in whole dollars. One that isn't above the one before it moves up, so
+// a tie never costs a letter one of its amounts.
 pub fn separate(draft: Draft, smallest: Dollars, figures: Figures) -> List<Int> {
   claim result.size == 3 and is_rising(result) and result[0] >= smallest
   claim is_separated(result, draft, smallest, figures)
@@ -57,8 +60,8 @@ pub fn separate(draft: Draft, smallest: Dollars, figures: Figures) -> List<Int> 
 
   sorted = draft.map(nearest_dollar).sorted()
   low = max(sorted[0], smallest)
-  middle = if sorted[1] > low { sorted[1] } else { figures.above(low) }
-  high = if sorted[2] > middle { sorted[2] } else { figures.above(middle) }
+  middle = if sorted[1] > low { sorted[1] } else { break_tie(low, figures) }
+  high = if sorted[2] > middle { sorted[2] } else { break_tie(middle, figures) }
   [low, middle, high]
 }
 

@@ -12,7 +12,12 @@ test "a tie moves up to the next friendly figure, and may push the next amount a
 
 test "amounts that differ only in cents tie, and an unfriendly one stays if it's first" {
   expect separate([26.49, 25.50, 26], 5, listed) == [26, 50, 100]
-  expect separate([26, 26, 26], 5, Figures { listed: [] }) == [26, 500, 1000]
+  expect separate([26, 26, 26], 5, Figures { listed: [] }) == [26, 52, 104]
+}
+
+test "amounts that are already apart stay, however far, even after a tie" {
+  expect separate([10, 400, 9000], 5, listed) == [10, 400, 9000]
+  expect separate([100, 100, 9000], 5, listed) == [100, 200, 9000]
 }
 
 test "nothing is under the smallest amount" {

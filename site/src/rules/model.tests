@@ -95,7 +95,9 @@ fn final_amounts(rules: Plan, draft: [Int], room: Int) -> List<Int> {
   wanted[0] = max(wanted[0], rules.smallest * 100)
   for at in 1..3 {
     before = wanted[at - 1]
-    if wanted[at] <= before { wanted[at] = min(rounded(rules, before + 1, :up), before * 2) }
+    if wanted[at] <= before {
+      wanted[at] = min(rounded(rules, before + 1, :up), before * 2)
+    }
   }
 
   var card = wanted.filter(cents => cents <= room)

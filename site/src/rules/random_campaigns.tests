@@ -12,6 +12,7 @@ import ./supporter { Basis, DaysAgo, Gift, Pledge, Supporter }
 const days: List<DaysAgo> = [0, 13, 14, 15, 180, 9999]
 const sums: List<Amount> = [0.01, 10, 12.50, 24.99, 25, 25.50, 37.50, 100, 249.99, 250, 750]
 const limits: List<Amount> = [24.99, 100, 350, 500.50, 1000, 1500, 1_000_000]
+const margins: List<Usd> = [-0.01, 0, 0.99, 1, 5, 15]
 const dollar_figures: List<Dollars> = [1, 10, 15, 25, 26, 50, 100, 250, 500, 750]
 const percentages: List<Percent> = [1, 50, 75, 100, 110, 150, 200, 1000]
 
@@ -20,16 +21,24 @@ fn one_of<T: Copy + Owned>(edit rng: Rng, choices: [T]) -> T { choices[rng.below
 pub fn random_campaign(seed: Int) -> Campaign {
   var rng = random.new(seed)
   figure_count = rng.below(dollar_figures.size + 1)
-  Campaign {
-    plan: Plan {
-      limit: one_of(edit rng, limits),
-      clauses: List.filled_by(rng.below(9), id => random_clause(edit rng, id)),
-      smallest: one_of(edit rng, dollar_figures[..5]),
-      figures: Figures { listed: rng.sample(dollar_figures, figure_count) },
-      fallback: one_of(edit rng, Fallback.all),
-    },
-    supporters: List.filled_by(12, id => random_supporter(edit rng, id)),
+  chosen = Plan {
+    limit: one_of(edit rng, limits),
+    clauses: List.filled_by(rng.below(9), id => random_clause(edit rng, id)),
+    smallest: one_of(edit rng, dollar_figures[..5]),
+    figures: Figures { listed: rng.sample(dollar_figures, figure_count) },
+    fallback: one_of(edit rng, Fallback.all),
   }
+
+  var supporters = List.filled_by(16, id => random_supporter(edit rng, id))
+  for edit person in supporters[12..] { leave_little_room(edit rng, edit person, chosen) }
+  Campaign { plan: chosen, supporters }
+}
+
+// A card is seldom short unless its room is near the smallest amount, so a pledge takes the rest.
+fn leave_little_room(edit rng: Rng, edit person: Supporter, chosen: Plan) {
+  left = Usd(chosen.smallest) + one_of(edit rng, margins)
+  monthly = Amount.of(person.room(chosen.limit) - left) else return
+  person.pledges.push(Pledge { monthly, payments_left: 1 })
 }
 
 fn random_clause(edit rng: Rng, id: Int) -> Clause {

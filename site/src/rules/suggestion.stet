@@ -130,15 +130,18 @@ pub fn suggest(plan: Plan, supporter: Supporter) -> Suggestion {
     is_modest(first * 100 - 50, plan, supporter)
   }
 
-  // Only the clauses can put an amount at more than double the one before it. They must have left it
-  // that high, to the nearest dollar, along with each one after it.
+  // Only the clauses can put an amount at more than double the one before it. They must have left
+  // it that high, to the nearest dollar, along with each one after it.
   claim every at in 1..result.wanted.size {
-    result.wanted[at] <= 2 * result.wanted[at - 1]
-      or draft_after(result.effects, plan).count(amount => amount.units + 50 >= result.wanted[at] * 100) >= 3 - at
+    drafted = draft_after(result.effects, plan)
+    as_high = drafted.count(amount => amount.units + 50 >= result.wanted[at] * 100)
+    result.wanted[at] <= 2 * result.wanted[at - 1] or as_high >= 3 - at
   }
 
   // Nor does filling a card ever ask for more than those amounts did.
-  claim every amount in result.amounts { any other in result.wanted { amount <= other } }
+  claim every amount in result.amounts {
+    any other in result.wanted { amount <= other }
+  }
 
   // Only adding up gifts and pledges can overflow, and that takes more than a browser can store.
   claim never panics except [prelude.Slice.sum, Supporter.kept, Supporter.counted]

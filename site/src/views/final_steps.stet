@@ -13,8 +13,8 @@ pub view FinalSteps() {
   <section class="panel" aria-label="Always last">
     <header><h2>"Always last"</h2> <Icon name={icons.lock}/></header>
     <p class="hint">
-      "Whatever the clauses say, the amounts are put in order, a tie moves up to the next "
-      "friendly figure, and anything past the limit comes out."
+      "Whatever the clauses say, the amounts are put in order. A tie moves up to the next friendly "
+      "figure or to double the amount before it, whichever is less. Anything past the limit comes out."
     </p>
     <label>
       "When an amount doesn't fit"

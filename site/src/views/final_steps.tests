@@ -1,4 +1,4 @@
-import test_tabs
+import test_tabs { css }
 import ../office { at_first, enter, open_office, suggested }
 
 with test_tabs
@@ -11,6 +11,17 @@ test "each fallback does what it says" {
   expect suggested(tab)[0] == "$150 $250" and suggested(tab)[5] == "No letter"
   tab.type("When an amount doesn't fit", "Fill the card with friendly figures that fit")
   expect suggested(tab) == at_first
+}
+
+test "a tie does what the page says" {
+  tab = open_office()
+  expect tab.has_text(
+    css("[aria-label='Always last']"),
+    "the next friendly figure or to double the amount before it, whichever is less",
+  )
+  tab.click("Use clause 2")
+  enter(tab, "Smallest amount to ask for, in dollars", "2")
+  expect suggested(tab)[1] == "$2 $4 $5"
 }
 
 test "a saved campaign keeps its choice" {
