@@ -1,4 +1,5 @@
-import test_tabs { BrowserTab, css, open_tab }
+import test_tabs { BrowserTab, css, open_tab, wait }
+import ../office { enter }
 
 with test_tabs
 
@@ -14,4 +15,57 @@ test "picking or clearing a range shows the first page" {
   expect showing(tab) == "26–50 of 124"
   tab.click("Show every range, and not just $51–100")
   expect showing(tab) == "1–25 of 240"
+}
+
+// The supporters whom the page lists, in order.
+fn names(tab: BrowserTab) -> List<Text> { tab.texts(css(".row-link")) }
+
+// None of the list's own settings is left as it was at first.
+fn open_arranged() -> BrowserTab {
+  tab = open_tab("/")
+  tab.click("Room left")
+  tab.type("Rows per page", "10")
+  tab.click("Filter by Outcome")
+  tab.click("All three fit")
+  tab.press("escape")
+  tab.type("Find a supporter", "a")
+  wait(1s)
+  tab
+}
+
+// The second tab never turns a page, so it always has the start of the list.
+test "however the list is narrowed or widened, it's shown from its start" {
+  set_time_limit(120s)
+  (paged, unpaged) = (open_arranged(), open_arranged())
+
+  // These pick a range, change it, pick it again, and go through one that's empty.
+  ranges = [4, 3, 3, 8, 5, 1].map(place => css(".band:nth-child({place})"))
+  for target in ranges + [css(".supporters header > button", text: "$1–15")] {
+    for _ in 0..2 {
+      if paged.is_visible("Next page") and not paged.is_disabled("Next page") {
+        paged.click("Next page")
+      }
+    }
+
+    for tab in [paged, unpaged] { tab.click(target) }
+    expect names(paged) == names(unpaged)
+  }
+}
+
+test "a range keeps the list's order, search, filter and size of page" {
+  set_time_limit(120s)
+  tab = open_arranged()
+  (rows, footer) = (names(tab), showing(tab))
+  expect rows.size == 10
+  tab.click("Page 3")
+  for _ in 0..2 { tab.click(css(".band:nth-child(4)")) }
+  expect names(tab) == rows and showing(tab) == footer
+}
+
+test "the list stays on its page while the rules change" {
+  tab = open_tab("/")
+  tab.click(css(".band:nth-child(4)"))
+  tab.click("Page 2")
+  enter(tab, "Contribution limit", "2000")
+  expect showing(tab).starts_with("26–50 of ")
 }
