@@ -58,6 +58,13 @@ pub view SupporterTable(edit band: Band?) {
   live rows = desk.entries.filter(entry => is_listed(entry, @band)).map(row_for)
   live table = data_table.table(@rows, row => "{row.id}", columns)
 
+  // The table does this itself for its search and filter, but it knows nothing of the range.
+  task show_first_page {
+    restart on @band
+
+    @table.show(@table.shown_query.with_page(1))
+  }
+
   <section class="panel supporters" aria-label="Supporters">
     <header>
       <h2>"Supporters"</h2>
