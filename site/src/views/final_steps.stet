@@ -4,8 +4,8 @@ import ../desk
 import ../rules/asks { Fallback }
 
 table fallback_text(fallback: Fallback) -> Str {
-  :friendly => "Fill the card with friendly figures that fit"
-  :all_room => "Offer all the room, then fill with friendly figures"
+  :friendly => "Fill the card with friendly figures"
+  :all_room => "Offer all the room, then friendly figures"
   :nothing  => "Just leave it out"
 }
 

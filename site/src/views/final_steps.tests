@@ -5,12 +5,19 @@ with test_tabs
 
 test "each fallback does what it says" {
   tab = open_office()
-  tab.type("When an amount doesn't fit", "Offer all the room, then fill with friendly figures")
+  tab.type("When an amount doesn't fit", "Offer all the room, then friendly figures")
   expect suggested(tab)[0] == "$150 $250 $419" and suggested(tab)[5] == "$75 $100 $120"
   tab.type("When an amount doesn't fit", "Just leave it out")
   expect suggested(tab)[0] == "$150 $250" and suggested(tab)[5] == "No letter"
-  tab.type("When an amount doesn't fit", "Fill the card with friendly figures that fit")
+  tab.type("When an amount doesn't fit", "Fill the card with friendly figures")
   expect suggested(tab) == at_first
+}
+
+test "the smallest amount fills a card, as the page says" {
+  tab = open_office()
+  expect tab.has_text(css(".figures"), "The smallest amount counts only for filling a card.")
+  enter(tab, "Smallest amount to ask for, in dollars", "110")
+  expect suggested(tab)[5] == "$110"
 }
 
 test "a tie does what the page says" {

@@ -24,7 +24,10 @@ pub view FriendlyFigures() {
       on.search={@typed = value}
       on.change={choose(value)}
     />
-    <p class="hint">"Every multiple of {dollars_text(large_step)} counts as friendly too."</p>
+    <p class="hint">
+      "Every multiple of {dollars_text(large_step)} counts as friendly too. The smallest amount "
+      "counts only for filling a card."
+    </p>
   </section>
 }
 
