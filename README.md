@@ -11,8 +11,8 @@ A page on which a campaign's finance director builds the rules that choose three
 
 1. Enter the **contribution limit**. The $1,500 that's there at first is only an example.
 2. Build the **clauses**, or begin from a preset. A clause starts from the latest, largest or typical gift or from a set amount, scales the three amounts, spreads them apart, rounds them, or skips the letter. Each is for everyone or for one group, such as recent givers. Under each, you can follow what it did for one supporter.
-3. Look at **the spread**, by amount or against the limit.
-4. Pick a **supporter** to see their reply card, their room and each step of the working. You can give them a gift, a refund or a pledge there, and watch the amounts change.
+3. Look at **the spread**, by amount or against the limit. Picking, changing or clearing a range shows the first page of its supporters, and keeps the list's order, search and filter.
+4. Pick a **supporter** to see their reply card, their room and each step of the working, which names the amounts that came out or were added, and says why if the card is short. You can give them a gift, a refund or a pledge there, and watch the amounts change.
 5. **Download** a CSV file with a row for each letter.
 
 A number counts once you press Enter or leave its field. A new friendly figure, gift or pledge needs Enter or its button, and Escape closes a supporter's sheet without a refund that you're still typing.
@@ -45,16 +45,18 @@ It's also proved that the working of anyone who isn't skipped ends at their amou
 
 **Checked at run time:** the range of each number, and that a refund is within its gift, as it's typed or loaded.
 
-**Only tested:** that the controls change the right thing, where a new gift is listed, that Download saves the file for the newest campaign and waits for a refused number, the words of its headings, saving, two tabs, Undo, the charts' counts, the totals, the working's words and earlier steps, and all that the page draws. Most of those tests use figures that were worked out by hand. Downloads are also compared with a plain model of the rules, for all 240 supporters under each preset and for random campaigns.
+**Only tested:** that the controls change the right thing, where a new gift is listed, that Download saves the file for the newest campaign and waits for a refused number, the words of its headings, saving, two tabs, Undo, the charts' counts, the list's pages, the totals, the working's words and earlier steps, and all that the page draws. Most of those tests use figures that were worked out by hand. Downloads are also compared with a plain model of the rules, for all 240 supporters under each preset and for random campaigns.
 
-## Open questions
+## What the owner has decided
 
-1. **Should there be a ceiling on the second and third amounts, besides the limit?** Today there's none, and a tie moves up to the next friendly figure however far away that is. With only $25, $50 and $100 listed, the steady appeal asks a $100 giver for $100, $500 and $1,000. With none listed, it asks a $25 giver for $10, $500 and $1,000. The alternative is a smaller step when no figure is near.
-2. **Should a letter have three amounts whenever three could fit?** Today amounts that don't fit are replaced by one at most. So someone who gave $750 and has $750 of room is asked for just $750, and not for $250, $350 and $750.
-3. **Should the smallest amount count as a friendly figure?** Today it doesn't. So if you set it to $110, a large giver with $120 of room gets no letter, since $100 is too small and $150 doesn't fit. Adding $110 to the friendly figures, or offering all the room, gives them one.
-4. **Should someone whose gift was just refunded in full get a letter?** Today they do, as one yet to give, even if the gift was yesterday and recent givers are skipped. The alternative is to count them as recent.
-5. **Should the number fields take a $?** Today only the friendly figures do. The others use Stet's own reader, which refuses $500 but follows the browser's language, as in 1500,00. A reader of the page's own would take the $ and only American numbers.
-6. **Does saved work need more protection?** A preset or New supporters replaces what you made without asking, and Undo is gone after a reload. A browser that's killed can lose a minute of saves. Saved work that can't be read gives way to the sample and its $1,500 limit, with a warning that goes at your first change. The alternatives are to ask first, and to save the campaign to a file.
+No question is open.
+
+1. **A tie at most doubles.** With only $25, $50 and $100 listed, the steady appeal asks a $100 giver for $100, $200 and $400. Amounts that the clauses set apart have no ceiling but the limit.
+2. **A card has three amounts whenever three can be found,** unless you choose to leave amounts out. Someone who gave $750 and has $750 of room is asked for $350, $500 and $750. The outcome is still "Trimmed to fit".
+3. **The smallest amount counts as a friendly figure for filling a card,** but not for rounding or ties. If it's $110, a large giver with $120 of room is asked for $110.
+4. **A gift that was refunded in full doesn't make a recent giver.** Someone with no other gift is treated as yet to give, even if it was yesterday and recent givers are skipped.
+5. **The number fields refuse a $.** They follow the browser's language, as in 1500,00. Only the friendly figures take a $.
+6. **Presets and New supporters don't ask first,** and saved work gets no more protection. Undo is gone after a reload, and a browser that's killed can lose a minute of saves. Saved work that can't be read gives way to the sample and its $1,500 limit, with a warning that goes at your first change.
 
 ## Where the brief was silent
 
