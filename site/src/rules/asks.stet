@@ -131,6 +131,18 @@ pub fn fit(
   // Each sum that can be offered is tried in turn, from the largest down.
   var ceiling = most
   while amounts.size < 3 and ceiling >= smallest {
+    invariant ceiling <= most and amounts.size <= 3
+    invariant every at, amount in amounts { not amounts[..at].has(amount) }
+    invariant every amount in wanted { amounts.has(amount) == (amount <= most) }
+    invariant every amount in amounts {
+      wanted.has(amount)
+        or (amount > ceiling and can_offer(amount, room.units, smallest, figures, fallback))
+    }
+
+    invariant every dollars in ceiling + 1..=most {
+      if can_offer(dollars, room.units, smallest, figures, fallback) { amounts.has(dollars) }
+    }
+
     is_all_room = fallback == :all_room and ceiling == most
     offer = if is_all_room { most } else { max(figures.at_most(ceiling), smallest) }
     if not amounts.has(offer) { amounts.push(offer) }
