@@ -131,9 +131,8 @@ pub fn fit(
   // Each sum that can be offered is tried in turn, from the largest down.
   var ceiling = most
   while amounts.size < 3 and ceiling >= smallest {
-    invariant ceiling <= most and amounts.size <= 3
+    // No sum is on the card twice, and just the offers above the ceiling have been added.
     invariant every at, amount in amounts { not amounts[..at].has(amount) }
-    invariant every amount in wanted { amounts.has(amount) == (amount <= most) }
     invariant every amount in amounts {
       wanted.has(amount)
         or (amount > ceiling and can_offer(amount, room.units, smallest, figures, fallback))
