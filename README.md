@@ -1,6 +1,6 @@
 # Three Asks
 
-A page on which a campaign's finance director builds the rules that choose three suggested amounts for each supporter's letter. It has no server. Its 240 supporters are made up, and your work is saved in the browser. It's written in Stet, whose pages are experimental, and has been tried only in Chromium.
+A page on which a campaign's finance director builds the rules that choose three suggested amounts for each supporter's letter. It has no server. Its 240 supporters are made up until you load your own, and your work is saved in the browser. It's written in Stet, whose pages are experimental, and has been tried only in Chromium.
 
     stet run --watch                 # serves the page, and needs Node 22.15 or later
     stet prove --thorough            # proves the claims
@@ -20,6 +20,23 @@ A number counts once you press Enter or leave its field. A new friendly figure, 
 A number in the rules that's refused stays in its field, marked in red, and stops the download. If you change something else first, the field may go back to its old value, with a notice that quotes what you typed.
 
 Undo goes back up to 100 changes, until you reload or another tab makes a change. A tab that has missed another's save catches up before it changes or downloads anything. If the clause or supporter that you were editing has changed, it says so and leaves your edit out.
+
+## Your own list
+
+**Load my list** reads a CSV file, which never leaves the browser. The page explains the columns and offers an example file.
+
+**Every gift in the file counts toward the limit, whatever election it was for. Two IDs are never treated as one person,** even if they share a name or an address, so someone who's in your records under two IDs has the whole limit under each.
+
+- The file is UTF-8, with at most 20,000 rows below its headings and 5,000 supporters. Its headings are ID, Name, Date and Amount, and optionally Refunded, Monthly, Payments left and Address, in any order or letter case. Other columns, empty rows and spaces around a cell are ignored.
+- Every row needs an ID and a name. It may hold a gift (Date and Amount, with any Refunded), a pledge (Monthly and Payments left), both or neither. Identical rows all count, and of two gifts on one day, the lower row is the latest.
+- Rows with exactly the same ID are one supporter, and must agree on the name. Their address is the first that isn't blank. Supporters are in the order of their first rows.
+- Money is written 1250, 1,250.50 or $1,250.50, and dates 2027-01-08 or 1/8/2027, month first, from 2000 to 2099. Numbers have the same ranges as in a supporter's sheet.
+- A file with any problem is refused whole. The first 20 problems are listed by row and column, and the rest are counted, until you dismiss them or load again.
+- A good file replaces the supporters and keeps your rules, as one step of Undo. The page shows the numbers of supporters and gifts, the totals given, refunded and pledged, and any name that different IDs share. It says so if the browser can't save the list.
+- Clauses count days back from the **mailing date,** which is today at first and stays when you load another file. A gift dated after it still takes room, makes a recent giver, and can be the latest. Pledges don't change with it.
+- The list and the sheet show each ID, which you can search by, and the sheet shows and takes dates for gifts.
+- The download ends with ID and Address, as they were loaded, except that what a spreadsheet would run as a formula gets a '.
+- New supporters, or another good file, asks before replacing your list.
 
 ## The rules that it keeps
 
@@ -56,7 +73,7 @@ No question is open.
 3. **The smallest amount counts as a friendly figure for filling a card,** but not for rounding or ties. If it's $110, a large giver with $120 of room is asked for $110.
 4. **A gift that was refunded in full doesn't make a recent giver.** Someone with no other gift is treated as yet to give, even if it was yesterday and recent givers are skipped.
 5. **The number fields refuse a $.** They follow the browser's language, as in 1500,00. Only the friendly figures take a $.
-6. **Presets and New supporters don't ask first,** and saved work gets no more protection. Undo is gone after a reload, and a browser that's killed can lose a minute of saves. Saved work that can't be read gives way to the sample and its $1,500 limit, with a warning that goes at your first change.
+6. **Presets don't ask first, and nor does New supporters while the supporters are made up.** Saved work gets no more protection. Undo is gone after a reload, and a browser that's killed can lose a minute of saves. Saved work that can't be read gives way to the sample and its $1,500 limit, with a warning that goes at your first change.
 
 ## Where the brief was silent
 
@@ -66,7 +83,7 @@ No question is open.
 - Of two gifts on one day, the latest is the one that's listed first, which is the one that was added last.
 - A lapsed giver has given, but not in those days. A large giver has one gift of at least that size, after its refund.
 - The typical gift is the median. Of two middle gifts, it's the smaller.
-- Gifts are dated in days before the mailing, so they don't age. "In the last 14 days" includes the 14th.
+- Made-up gifts are dated in days before the mailing, so they don't age. "In the last 14 days" includes the 14th.
 - Everyone begins at the smallest amount, so someone whom no clause starts still gets a letter.
 - Scaling is to the nearest cent, with half a cent going up, and stops at $1,000,000,000.
 - Letters ask for whole dollars. Every multiple of $500 is friendly, and halfway rounds up. That includes $0, so a small amount can round to nothing before it's lifted to the smallest amount.
