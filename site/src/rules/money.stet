@@ -35,6 +35,18 @@ pub fn read_dollars(text: Str) -> Dollars? {
   Dollars.of(dollars)
 }
 
+// Reads 1250, 1,250.50 or $1,250.50. It takes no sign, and never rounds.
+pub fn read_usd(text: Str) -> Usd? {
+  (whole, fraction) = (text.strip_prefix("$") else text).cut('.')
+  dollars = try whole.replace(",", "").parse_digits(10)
+  if whole.has(',') and whole != dollars.with_commas() { return none }
+
+  places = fraction else "00"
+  if not (1 <= places.size <= 2) { return none }
+  cents = try places.pad_end(2, '0').parse_digits(10)
+  Usd.units(try (try dollars.checked_mul(100)).checked_add(cents))
+}
+
 expect read_dollars(" $1,250") == 1250 and read_dollars("12,50") is none
 expect usd_text(1500) == "$1,500"
 expect usd_text(20.07) == "$20.07"
