@@ -211,3 +211,21 @@ test "an entry and the press that leaves its field both count, by mouse or by fi
   _ = both.supporters[0].pledges.remove(0)
   expect tab.stored(:local, "campaign") == json.encode(both)
 }
+
+test "a campaign that was saved before lists could be loaded still opens" {
+  tab = open_tab("/")
+  tab.store(
+    :local,
+    "campaign",
+    concat([
+      `{"plan":{"limit":900.00,"clauses":[],"smallest":10,"figures":{"listed":[15,20]},`,
+      `"fallback":"friendly"},"supporters":[{"id":0,"name":"Ada Gill",`,
+      `"gifts":[{"days_ago":9999,"amount":50.00,"refunded":5.00}],`,
+      `"pledges":[{"monthly":10.00,"payments_left":3}]}]}`,
+    ]).utf8_lossy(),
+  )
+  tab.reload()
+  tab.click("Download for mail merge")
+  expect tab.downloads()[0].text().lines()
+    == ["Name,Amount 1,Amount 2,Amount 3,Room left,Limit", "Ada Gill,10,15,20,825.00,900.00"]
+}

@@ -1,12 +1,16 @@
 // All that the page saves.
 import json { Json }
+import time
+import ./day { Day }
 import ./made_up
 import ./plan { Plan }
 import ./presets { Preset }
 import ./suggestion { Suggestion, suggest }
-import ./supporter { Supporter }
+import ./supporter { Gift, Supporter, cents_counted }
 
-pub data Campaign { plan: Plan, supporters: List<Supporter> }
+// There's a mailing date just when the supporters are from a loaded list. Their gifts are dated in
+// days before it, so only `move_mailing` may change it and keep them.
+pub data Campaign { plan: Plan, supporters: List<Supporter>, mailing_date: Day? = none }
 pub Campaign is Json
 
 // A supporter, with what the plan suggests for them.
@@ -23,4 +27,47 @@ pub fn Campaign.entries(self) -> List<Entry> {
   }
 
   @supporters.map(person => Entry { supporter: person, suggestion: suggest(@plan, person) })
+}
+
+// Whether the supporter is just as they were, but that each gift is this many days older.
+spec fn is_aged(before: Supporter, days: Int, after: Supporter) -> Bool {
+  after == Supporter { ..before, gifts: after.gifts }
+    and after.gifts.size == before.gifts.size
+    and every at, gift in before.gifts {
+      after.gifts[at].days_ago == gift.days_ago + days
+        and after.gifts[at].amount == gift.amount
+        and after.gifts[at].refunded == gift.refunded
+    }
+}
+
+fn aged(person: Supporter, days: Int) -> Supporter {
+  claim is_aged(person, days, result)
+  claim cents_counted(result) == cents_counted(person)
+
+  Supporter {
+    ..person,
+    gifts: person.gifts.map(gift => Gift { ..gift, days_ago: gift.days_ago + days }),
+  }
+}
+
+// Does nothing if the list has gone, as it may have in another tab.
+pub fn Campaign.move_mailing(edit self, date: Day) {
+  claim @plan == old @plan and @supporters.size == (old @supporters).size
+  claim if old @mailing_date is none { self == old self }
+
+  // Each gift keeps its date.
+  claim if old @mailing_date is some(earlier) {
+    @mailing_date == date and every at, person in old @supporters {
+      is_aged(person, date.day_number() - earlier.day_number(), @supporters[at])
+    }
+  }
+
+  // Nobody's room changes, even if the mailing is moved to before their gifts.
+  claim every at, person in old @supporters {
+    cents_counted(@supporters[at]) == cents_counted(person)
+  }
+
+  days = time.days_between(@mailing_date else return, date)
+  @supporters = @supporters.map(person => aged(person, days))
+  @mailing_date = date
 }

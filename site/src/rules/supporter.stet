@@ -1,16 +1,25 @@
 // What the campaign knows of one supporter, and how much more they may give.
+import ./day { Age }
 import ./money { Amount, Usd }
 
 pub type DaysAgo = Int where 0 <= it <= 9999, "Enter from 0 to 9,999 days."
 pub type Payments = Int where 1 <= it <= 60, "Enter from 1 to 60 payments."
 
 // A refund belongs to its gift, so it can never free more room than that gift took.
-pub data Gift { days_ago: DaysAgo, amount: Amount, refunded: Usd = 0 } where 0 <= refunded <= amount
+pub data Gift { days_ago: Age, amount: Amount, refunded: Usd = 0 } where 0 <= refunded <= amount
 
 // The payments that are still to come. Those that have been made are gifts.
 pub data Pledge { monthly: Amount, payments_left: Payments }
 
-pub data Supporter { key id: Int, name: Text, gifts: List<Gift> = [], pledges: List<Pledge> = [] }
+pub data Supporter {
+  key id: Int,
+  name: Text,
+  gifts: List<Gift> = [],
+  pledges: List<Pledge> = [],
+  // Their ID in the campaign's own records. This and the address are blank if they're made up.
+  code: Text = "",
+  address: Text = "",
+}
 
 // Which of a supporter's gifts a clause starts from.
 pub type Basis = latest | largest | typical
