@@ -2,9 +2,11 @@
 import json { Json }
 import time
 import ./day { Day }
+import ./list_row { Row }
 import ./made_up
 import ./plan { Plan }
 import ./presets { Preset }
+import ./roster { is_gathered }
 import ./suggestion { Suggestion, suggest }
 import ./supporter { Gift, Supporter, cents_counted }
 
@@ -27,6 +29,17 @@ pub fn Campaign.entries(self) -> List<Entry> {
   }
 
   @supporters.map(person => Entry { supporter: person, suggestion: suggest(@plan, person) })
+}
+
+// Replaces the supporters with those of a file that `list_file.read_rows` has accepted.
+pub fn Campaign.load(edit self, rows: [Row], today: Day) {
+  spec mailing = (old @mailing_date) else today
+  claim @plan == old @plan and @mailing_date == mailing
+  claim is_gathered(@supporters, rows, mailing)
+
+  date = @mailing_date else today
+  @supporters = roster.supporters(rows, date)
+  @mailing_date = date
 }
 
 // Whether the supporter is just as they were, but that each gift is this many days older.
