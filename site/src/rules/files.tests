@@ -23,3 +23,12 @@ pub fn long_file(rows: Int, ids: Int, amount: Str = "25") -> Text {
   lines = List.filled_by(rows, at => "S{at % ids},Supporter {at % ids},2026-11-02,{amount}\n")
   "ID,Name,Date,Amount\n{lines.join("")}"
 }
+
+// The small file's download, under the first screen's rules, for a mailing on 2027-02-01.
+pub const small_download: List<Text> = [
+  "Name,Amount 1,Amount 2,Amount 3,Room left,Limit,ID,Address",
+  "Ana Ruiz,100,150,250,1300.00,1500.00,007,9 Oak Rd",
+  `Ben Cho,75,100,150,150.00,1500.00,B2,"4 Elm St, Apt 2"`,
+  "Dee Park,25,35,75,1500.00,1500.00,D4,",
+  "Ana Ruiz,200,350,500,1300.00,1500.00,E5,",
+]

@@ -4,14 +4,18 @@ import ./campaign { Campaign, Entry }
 import ./money { Usd }
 import ./supporter { cents_counted }
 
-const headings: List<Text> = ["Name", "Amount 1", "Amount 2", "Amount 3", "Room left", "Limit"]
+fn headings(is_loaded: Bool) -> List<Text> {
+  usual: List<Text> = ["Name", "Amount 1", "Amount 2", "Amount 3", "Room left", "Limit"]
+  if is_loaded { usual + ["ID", "Address"] } else { usual }
+}
 
 // Whether a printer who reads this row gets the supporter's name and just their amounts. An amount
 // that's missing is blank, so that no letter asks for $0.
-spec fn is_row_for(row: [Text], entry: Entry, limit: Usd) -> Bool {
+spec fn is_row_for(row: [Text], entry: Entry, limit: Usd, is_loaded: Bool) -> Bool {
   amounts = entry.suggestion.amounts
-  row.size == 6
+  row.size == (if is_loaded { 8 } else { 6 })
     and row[0] == entry.supporter.name
+    and (not is_loaded or (row[6] == entry.supporter.code and row[7] == entry.supporter.address))
     and row[4] == "{entry.suggestion.room}"
     and row[5] == "{limit}"
     and every rung in 0..3 {
@@ -23,19 +27,21 @@ spec fn is_row_for(row: [Text], entry: Entry, limit: Usd) -> Bool {
     }
 }
 
-fn row_for(entry: Entry, limit: Usd) -> List<Text> {
-  claim is_row_for(result, entry, limit)
+fn row_for(entry: Entry, limit: Usd, is_loaded: Bool) -> List<Text> {
+  claim is_row_for(result, entry, limit, is_loaded)
 
   amounts = entry.suggestion.amounts
   cells = List.filled_by(3, rung => amounts.get(rung).map(amount => "{amount}") else "")
-  [entry.supporter.name] + cells + ["{entry.suggestion.room}", "{limit}"]
+  row = [entry.supporter.name] + cells + ["{entry.suggestion.room}", "{limit}"]
+  if is_loaded { row + [entry.supporter.code, entry.supporter.address] } else { row }
 }
 
 // Whether the row names a supporter who could give any one of its amounts, and stay within the
 // limit.
 spec fn is_within_limit(row: [Text], chosen: Campaign) -> Bool {
-  row.size == 6 and any person in chosen.supporters {
-    person.name == row[0] and every column in 1..=3 {
+  is_loaded = chosen.mailing_date is not none
+  row.size == (if is_loaded { 8 } else { 6 }) and any person in chosen.supporters {
+    person.name == row[0] and (not is_loaded or person.code == row[6]) and every column in 1..=3 {
       row[column] == ""
         or (row[column].to_int() is some(dollars)
           and dollars > 0
@@ -47,12 +53,17 @@ spec fn is_within_limit(row: [Text], chosen: Campaign) -> Bool {
 fn rows(chosen: Campaign) -> List<List<Text>> {
   // Under the headings, there's a row for each letter, in order, and no other.
   spec letters = chosen.entries().filter(entry => entry.suggestion.amounts.size > 0)
-  claim result.size == letters.size + 1 and result[0] == headings
-  claim every at, entry in letters { is_row_for(result[at + 1], entry, chosen.plan.limit) }
+  spec has_list = chosen.mailing_date is not none
+  claim result.size == letters.size + 1 and result[0] == headings(has_list)
+  claim every at, entry in letters {
+    is_row_for(result[at + 1], entry, chosen.plan.limit, has_list)
+  }
+
   claim every at in 1..result.size { is_within_limit(result[at], chosen) }
 
   asked = chosen.entries().filter(entry => not entry.suggestion.amounts.is_empty())
-  [headings] + asked.map(entry => row_for(entry, chosen.plan.limit))
+  is_loaded = chosen.mailing_date is not none
+  [headings(is_loaded)] + asked.map(entry => row_for(entry, chosen.plan.limit, is_loaded))
 }
 
 // This takes the whole campaign, so that a caller can't pair one limit with another's amounts.
@@ -62,16 +73,32 @@ pub fn csv_text(chosen: Campaign) -> Text {
     and csv.is_written_table(text, rows(chosen), ',', true)
 
   table = rows(chosen)
-  var writer = csv.Writer.for_people(',', [:words])
-  for at, row in table {
-    invariant writer.escapes_formulas() and writer.separator_byte() == ','
-    invariant csv.is_written_table(writer.pending_text(), table[..at], ',', true)
+  top = heading_line(chosen.mailing_date is not none)
 
-    spec before = writer.pending_text()
-    writer.write_row(row)
-    proof csv.written_table_grows(writer.pending_text(), before, table, at, writer)
+  // Only the name is marked as words, since that would put a ' before an ID such as 007.
+  var writer = csv.Writer.for_people(',', [:words])
+  for at in 1..table.size {
+    invariant writer.escapes_formulas() and writer.separator_byte() == ','
+    invariant csv.is_written_table(top.bytes + writer.pending_text().bytes, table[..at], ',', true)
+
+    spec before = top.bytes + writer.pending_text().bytes
+    writer.write_row(table[at])
+    proof csv.written_table_grows(
+      top.bytes + writer.pending_text().bytes,
+      before,
+      table,
+      at,
+      writer,
+    )
   }
 
   // Without the byte-order mark, Excel garbles a name such as Zoë.
-  "\u{feff}{writer.take_text()}"
+  "\u{feff}{top}{writer.take_text()}"
+}
+
+// The writer would put every heading in quotes, on account of the one that's "ID".
+fn heading_line(is_loaded: Bool) -> Text {
+  claim csv.is_written_table(result, [headings(is_loaded)], ',', true)
+
+  "{headings(is_loaded).join(",")}\r\n"
 }

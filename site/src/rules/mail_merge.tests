@@ -1,7 +1,9 @@
+import ./files { small_download, small_file }
 import ./model { expected_lines }
 import ./people { giver, newcomer }
 import ./plan { Plan }
 import ./random_campaigns { random_campaign }
+import ./roster { loaded }
 import ./suggestion { Outcome }
 import ./supporter { Supporter }
 
@@ -58,5 +60,28 @@ test "the random campaigns often have each outcome, and each number of amounts" 
 
   for size in 0..=3 {
     expect entries.count(entry => entry.suggestion.amounts.size == size) >= 30
+  }
+}
+
+test "a loaded list's file ends with each ID and address" {
+  expect csv_text(loaded(small_file)) == "\u{feff}{small_download.join("\r\n")}\r\n"
+}
+
+test "an ID or an address is as it was loaded, unless it would run as a formula" {
+  for (given, written) in [
+    ("007", "007"),
+    ("1E5", "1E5"),
+    ("3-4", "3-4"),
+    ("123456789012345678", "123456789012345678"),
+    ("TRUE", "TRUE"),
+    ("'t Hof", "'t Hof"),
+    ("4 Elm St\nApt 2", "4 Elm St\nApt 2"),
+    ("=1+1", "'=1+1"),
+    ("@SUM(A1)", "'@SUM(A1)"),
+    ("+A1", "'+A1"),
+    ("-A1", "'-A1"),
+  ] {
+    text = csv_text(loaded("ID,Name,Date,Amount,Address\n\"{given}\",Al,,,\"{given}\""))
+    expect csv.rows(text, ',')[1][6..] == [written, written]
   }
 }

@@ -1,7 +1,11 @@
+import random
 import ./campaign { Campaign }
 import ./day { on }
 import ./files { small_file }
 import ./list_file { read_rows }
+import ./mail_merge { csv_text }
+import ./random_campaigns { random_campaign }
+import ./random_lists { expected_letters, random_date, random_file, random_records }
 
 // The first screen's rules, with this file loaded and a mailing on 2027-02-01.
 pub fn loaded(file: Str) -> Campaign {
@@ -64,4 +68,29 @@ test "another file keeps the rules and the mailing date" {
   var chosen = loaded("ID,Name,Date,Amount\n1,Al,,")
   chosen.load(read_rows(small_file), on("2031-07-04"))
   expect chosen == loaded(small_file) and chosen.plan == campaign.sample().plan
+}
+
+test "any file's letters agree with the plain model, wherever the mailing is moved" (seed: u32) {
+  var rng = random.new(seed), chosen = random_campaign(seed)
+  records = random_records(edit rng)
+  var mailing = random_date(edit rng)
+  chosen.load(read_rows(random_file(edit rng, records)), mailing)
+  for _ in 0..3 {
+    letters = csv_text(chosen).lines()[1..].map(line => Text(line))
+    expect letters == expected_letters(chosen.plan, records, mailing)
+    mailing = random_date(edit rng)
+    chosen.move_mailing(mailing)
+  }
+}
+
+test "neither the order of a file's rows nor the mailing date changes anyone's room" (seed: u32) {
+  var rng = random.new(seed)
+  var records = random_records(edit rng)
+  rooms = List.filled_by(2, _ => {
+    rng.shuffle(edit records)
+    people = supporters(read_rows(random_file(edit rng, records)), random_date(edit rng))
+    people.map(person => (person.code, person.room(1500))).sorted()
+  })
+
+  expect rooms[0] == rooms[1]
 }
