@@ -9,6 +9,7 @@ import ./views/friendly_figures { FriendlyFigures }
 import ./views/history_buttons { run_shortcut }
 import ./views/limit_field { LimitField }
 import ./views/masthead { Masthead }
+import ./views/my_list { MyList }
 import ./views/summary { Summary }
 import ./views/supporter_sheet { SupporterSheet }
 import ./views/supporter_table { SupporterTable }
@@ -32,6 +33,7 @@ view Page() {
         <FriendlyFigures/>
       </div>
       <div class="results">
+        <MyList/>
         <Summary/>
         <Charts band={edit @band}/>
         <SupporterTable band={edit @band}/>

@@ -13,6 +13,8 @@ var history = undo.History<Campaign>.new(max_steps: 100)
 live saved = storage.slot("campaign", campaign.sample(), on.outside_change: @history.clear())
 
 pub live plan = @saved.value.plan
+pub live supporters = @saved.value.supporters
+pub live mailing_date = @saved.value.mailing_date
 pub live entries = @saved.value.entries()
 pub live totals = spread.totals(@entries)
 pub live is_unreadable = @saved.is_unreadable

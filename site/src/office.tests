@@ -3,6 +3,7 @@ import json
 import test_tabs { BrowserTab, css, open_tab }
 import ./rules/campaign { Campaign }
 import ./rules/clause { Clause }
+import ./rules/files { small_file }
 import ./rules/people { maya, newcomer }
 import ./rules/plan { Plan }
 import ./rules/supporter { Gift, Pledge, Supporter }
@@ -50,6 +51,29 @@ pub fn open_behind(newer: Campaign) -> BrowserTab {
 pub fn enter(tab: BrowserTab, field: Str, text: Str) {
   tab.type(field, text)
   tab.press("enter")
+}
+
+// Chooses a file with this text for "Load my list".
+pub fn load(tab: BrowserTab, file: [u8]) {
+  tab.add_file("list.csv", "text/csv", file)
+  tab.type(css(".my-list input[type=file]"), "list.csv")
+}
+
+// Opens the first screen, and loads the small file.
+pub fn open_list() -> BrowserTab {
+  tab = open_tab("/")
+  load(tab, small_file)
+  tab
+}
+
+// 09:00 UTC on 2027-02-01, for a test's clock.
+pub const february_first = 1_801_472_400_000
+
+// Returns the lines of a new download, with its headings.
+pub fn mail_merge_lines(tab: BrowserTab) -> List<Text> {
+  earlier = tab.downloads().size
+  tab.click("Download for mail merge")
+  tab.downloads()[earlier].text().lines().map(line => Text(line))
 }
 
 // The table's column of suggested amounts.

@@ -16,7 +16,9 @@ const margins: List<Usd> = [-0.01, 0, 0.99, 1, 5, 15]
 const dollar_figures: List<Dollars> = [1, 10, 15, 25, 26, 50, 100, 250, 500, 750]
 const percentages: List<Percent> = [1, 50, 75, 100, 110, 150, 200, 1000]
 
-pub fn one_of<T: Copy + Owned>(edit rng: Rng, choices: [T]) -> T { choices[rng.below(choices.size)] }
+pub fn one_of<T: Copy + Owned>(edit rng: Rng, choices: [T]) -> T {
+  choices[rng.below(choices.size)]
+}
 
 pub fn random_campaign(seed: Int) -> Campaign {
   var rng = random.new(seed)

@@ -16,6 +16,7 @@ pub data Record { code: Text, address: Text, date: Date, gift: Gift?, pledge: Pl
 const codes: List<Text> = ["007", "7", "B2", "b2", "C3"]
 const addresses: List<Text> = ["", "", "9 Oak Rd", "4 Elm St"]
 const sums: List<Amount> = [0.01, 10, 24.99, 25, 100, 250, 1250.50]
+
 const dates: List<Text> = [
   "2000-01-01", "2026-08-05", "2027-01-18", "2027-01-19", "2027-02-01", "2027-02-02", "2099-12-31",
 ]
@@ -83,7 +84,10 @@ pub fn expected_letters(rules: Plan, records: [Record], mailing: Date) -> List<T
       if address == "" { address = record.address }
       if record.pledge is some(pledge) { person.pledges.push(pledge) }
       if record.gift is some(gift) {
-        person.gifts.insert(0, Gift { ..gift, days_ago: mailing.day_number() - record.date.day_number() })
+        person.gifts.insert(0, Gift {
+          ..gift,
+          days_ago: mailing.day_number() - record.date.day_number(),
+        })
       }
     }
 

@@ -2,6 +2,7 @@ import browser
 import icons { Icon }
 import widgets/toasts
 import ../desk
+import ../rules/campaign { Campaign }
 import ../rules/made_up
 import ../rules/mail_merge
 import ../rules/money { usd_text }
@@ -33,7 +34,7 @@ pub view Masthead() {
 
 fn replace_supporters() {
   supporters = made_up.supporters(Random.below(1_000_000))
-  desk.change(it => it.supporters = supporters)
+  desk.change(it => it = Campaign { plan: it.plan, supporters, mailing_date: none })
 }
 
 fn download() {

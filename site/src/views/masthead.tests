@@ -1,6 +1,7 @@
 import test_tabs { BrowserTab, css, open_tab }
 import ../office {
-  at_first, enter, open_behind, open_campaign, open_office, small_campaign, suggested,
+  at_first, enter, mail_merge_lines, open_behind, open_campaign, open_office, small_campaign,
+  suggested,
 }
 import ../rules/campaign
 import ../rules/clause { Clause }
@@ -11,11 +12,7 @@ import ../rules/random_campaigns { random_campaign }
 with test_tabs
 
 // Returns the lines of a new download, without its headings.
-fn downloaded(tab: BrowserTab) -> List<Text> {
-  earlier = tab.downloads().size
-  tab.click("Download for mail merge")
-  tab.downloads()[earlier].text().lines()[1..].map(line => Text(line))
-}
+fn downloaded(tab: BrowserTab) -> List<Text> { mail_merge_lines(tab)[1..] }
 
 test "the download has every letter, however the table is narrowed" {
   tab = open_office()

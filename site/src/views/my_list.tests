@@ -1,0 +1,75 @@
+import clock { FakeClock }
+import test_tabs { BrowserTab, css, open_tab, wait }
+import ../office {
+  at_first, enter, mail_merge_lines, february_first, load, open_list, open_office, suggested,
+}
+import ../rules/files { long_file, small_download, small_file, spoiled_file }
+
+with Clock = FakeClock { ms: february_first }, test_tabs
+
+fn books(tab: BrowserTab) -> Text { tab.texts(css(".books div")).join(", ") }
+
+fn listed(tab: BrowserTab) -> List<Text> { tab.texts(css(".problems li")) }
+
+test "a good file is added up, and gives the same download after a reload" {
+  tab = open_list()
+  for _ in 0..2 {
+    expect books(tab) == "Supporters 5, Gifts 5, Given $1,440, Refunded $250, Pledged $600"
+    expect tab.texts(css(".shared li")) == ["Ana Ruiz: 007, E5"]
+    expect suggested(tab)[2] == "No letter"
+    expect tab.texts(css(".supporters tbody .status"))[2] == "Skipped"
+    expect mail_merge_lines(tab) == small_download
+    tab.reload()
+  }
+}
+
+test "a load keeps the rules, and is one step of Undo" {
+  tab = open_office()
+  load(tab, "\u{feff}ID,Name,Date,Amount\r\n1,Zoë Ito,1/8/2026,60\r\n")
+  expect mail_merge_lines(tab)[1..] == ["Zoë Ito,25,50,100,940.00,1000.00,1,"]
+  expect tab.count(css(".shared")) == 0
+  tab.click("Undo")
+  expect suggested(tab) == at_first and books(tab) == "" and tab.is_disabled("Undo")
+  tab.click("Redo")
+  expect books(tab) == "Supporters 1, Gifts 1, Given $60, Refunded $0, Pledged $0"
+}
+
+test "a file with problems changes nothing, and each is listed" {
+  tab = open_office()
+  before = tab.stored(:local, "campaign")
+  load(tab, spoiled_file)
+  expect tab.is_visible("The file has 4 problems, so nothing was loaded.")
+  expect listed(tab) == [
+    "Row 3, Date: It has “2/30/2026”. A gift needs a date from 2000 to 2099, such as 2027-01-08 or 1/8/2027.",
+    "Row 5, Refunded: It has “40.01”. A refund can't be more than its gift of $40.",
+    "Row 6, Payments left: It's blank. A pledge needs a whole number of payments, from 1 to 60.",
+    "Row 8, Name: It has “Ana Ruiz”. In row 7, ID “D4” is “Dee Park”.",
+  ]
+  expect suggested(tab) == at_first and tab.is_disabled("Undo")
+  expect tab.stored(:local, "campaign") == before
+}
+
+test "the first 20 problems are listed, and the rest are counted" {
+  tab = open_office()
+  for (rows, rest) in [(25, "There are 5 more."), (21, "There is 1 more."), (20, "")] {
+    load(tab, long_file(rows, ids: 3, amount: "lots"))
+    expect listed(tab).size == 20 and listed(tab)[19].starts_with("Row 21, Amount:")
+    expect tab.texts(css(".problems p")).join("") == rest
+  }
+}
+
+test "the problems stay until they're dismissed, or another file is loaded" {
+  tab = open_office()
+  load(tab, "Name,Date,Amount\nAl,,")
+  enter(tab, "Contribution limit", "900")
+  tab.click("Undo")
+  wait(5m)
+  expect listed(tab) == ["Row 1, ID: This heading is missing."]
+  tab.click("Dismiss")
+  expect listed(tab) == []
+
+  load(tab, concat(["ID,Name,Date,Amount\n1,Zo", [0xeb], ",,"]))
+  expect listed(tab) == ["Row 2: It isn't UTF-8 text. Save the file as CSV UTF-8."]
+  load(tab, small_file)
+  expect listed(tab) == [] and suggested(tab).size == 5
+}
