@@ -1,3 +1,4 @@
+import widgets/dialog
 import widgets/toasts
 import widgets/tooltips
 import ./desk
@@ -40,6 +41,7 @@ view Page() {
       </div>
     </main>
     if desk.is_sheet_open and desk.followed is some(entry) { <SupporterSheet entry={entry}/> }
+    <dialog.ConfirmDialog/>
     <toasts.ToastList/>
     <tooltips.Tooltips/>
   </div>

@@ -1,6 +1,7 @@
 // The page's state. Only the campaign is stored, and every suggestion is worked out from it.
 import storage
 import extra/undo
+import widgets/dialog
 import widgets/toasts
 import ./rules/campaign { Campaign, Entry }
 import ./rules/clause { Clause }
@@ -18,6 +19,7 @@ pub live mailing_date = @saved.value.mailing_date
 pub live entries = @saved.value.entries()
 pub live totals = spread.totals(@entries)
 pub live is_unreadable = @saved.is_unreadable
+pub live is_unsaved = @saved.has_failed
 pub live can_undo = @history.can_undo()
 pub live can_redo = @history.can_redo()
 
@@ -31,6 +33,18 @@ pub fn change(make_change: pure fn(edit Campaign)) {
   before = newest()
   @saved.change(make_change)
   if @saved.value != before { @history.record(before) }
+}
+
+// Asks first if the supporters are from a loaded list, which may have been changed here since.
+pub fn may_replace_supporters(replacement: Str) -> Bool {
+  if newest().mailing_date is none { return true }
+  await dialog.confirm(
+    "Replace your list with {replacement}?",
+    detail: "Any gifts, refunds and pledges that you entered here go with it. Your rules stay, and Undo brings the list back until you reload.",
+    accept: "Replace my list",
+    decline: "Keep my list",
+    is_destructive: true,
+  )
 }
 
 pub fn step_back() {

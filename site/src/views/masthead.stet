@@ -32,7 +32,10 @@ pub view Masthead() {
   </header>
 }
 
-fn replace_supporters() {
+action replace_supporters() {
+  skip if running
+
+  if not await desk.may_replace_supporters("new supporters") { return }
   supporters = made_up.supporters(Random.below(1_000_000))
   desk.change(it => it = Campaign { plan: it.plan, supporters, mailing_date: none })
 }

@@ -34,7 +34,7 @@ action load_file(file: File) {
     return
   }
 
-  desk.change(it => it.load(rows, date))
+  if await desk.may_replace_supporters(Files.name(file)) { desk.change(it => it.load(rows, date)) }
 }
 
 fn today() -> Day? { Day.of(try locale.local_date(Clock.now())) }
@@ -51,6 +51,12 @@ pub view MyList() {
         <Icon name={icons.file_up}/> "Load my list"
       </uploads.FileButton>
     </header>
+    if desk.is_unsaved and desk.mailing_date is not none {
+      <p class="alert warning" role="alert">
+        "This browser couldn't save your list. You can still work and download, but a reload "
+        "goes back to what was saved before."
+      </p>
+    }
     if not @problems.is_empty() { <Problems/> }
     if desk.mailing_date is not none { <Books/> }
   </section>

@@ -1,9 +1,11 @@
 import clock { FakeClock }
 import test_tabs { BrowserTab, css, open_tab, wait }
 import ../office {
-  at_first, enter, mail_merge_lines, february_first, load, open_list, open_office, suggested,
+  at_first, enter, mail_merge_lines, february_first, load, open_behind, open_list, open_office,
+  suggested,
 }
 import ../rules/files { long_file, small_download, small_file, spoiled_file }
+import ../rules/roster { loaded }
 
 with Clock = FakeClock { ms: february_first }, test_tabs
 
@@ -72,4 +74,75 @@ test "the problems stay until they're dismissed, or another file is loaded" {
   expect listed(tab) == ["Row 2: It isn't UTF-8 text. Save the file as CSV UTF-8."]
   load(tab, small_file)
   expect listed(tab) == [] and suggested(tab).size == 5
+}
+
+const other_file = "ID,Name,Date,Amount\nF6,Flo Marsh,2027-01-01,50"
+
+test "another good file asks first, and a bad one doesn't" {
+  tab = open_list()
+  load(tab, spoiled_file)
+  expect tab.count(css("dialog")) == 0 and listed(tab).size == 4
+  load(tab, other_file)
+  expect tab.is_visible("Replace your list with list.csv?")
+  tab.click("Keep my list")
+  expect mail_merge_lines(tab) == small_download
+
+  load(tab, other_file)
+  tab.click("Replace my list")
+  expect mail_merge_lines(tab)[1..] == ["Flo Marsh,50,75,150,1450.00,1500.00,F6,"]
+  tab.click("Undo")
+  expect mail_merge_lines(tab) == small_download
+}
+
+test "New supporters asks first, and Undo brings back the list" {
+  tab = open_list()
+  before = tab.stored(:local, "campaign")
+  tab.click("New supporters")
+  tab.press("escape")
+  tab.click("New supporters")
+  tab.click("Keep my list")
+  expect tab.stored(:local, "campaign") == before
+
+  tab.click("New supporters")
+  tab.click("Replace my list")
+  expect tab.texts(css(".summary small"))[0] == "of 240" and books(tab) == ""
+  expect mail_merge_lines(tab).all(line => line.split(',').list().size == 6)
+  tab.click("Undo")
+  expect tab.stored(:local, "campaign") == before
+}
+
+test "a tab that missed another's load still asks before replacing it" {
+  for is_file in [false, true] {
+    tab = open_behind(loaded(small_file))
+    if is_file { load(tab, other_file) } else { tab.click("New supporters") }
+    tab.click("Keep my list")
+    expect mail_merge_lines(tab) == small_download
+    tab.close()
+  }
+}
+
+test "a rule that another tab changes while the question is open is kept" {
+  first = open_list()
+  second = open_tab("/")
+  load(first, other_file)
+  enter(second, "Contribution limit", "150")
+  first.click("Replace my list")
+  for tab in [first, second] {
+    expect mail_merge_lines(tab)[1..] == ["Flo Marsh,50,75,100,100.00,150.00,F6,"]
+  }
+}
+
+test "the page says that the list couldn't be saved, for as long as it isn't" {
+  tab = open_tab("/")
+  tab.set_storage_full(true)
+  load(tab, small_file)
+  wait(5m)
+  expect mail_merge_lines(tab) == small_download
+  expect tab.has_text(css(".my-list .alert"), "couldn't save your list")
+
+  tab.set_storage_full(false)
+  enter(tab, "Smallest amount to ask for, in dollars", "11")
+  expect tab.count(css(".my-list .alert")) == 0
+  tab.reload()
+  expect mail_merge_lines(tab) == small_download
 }
