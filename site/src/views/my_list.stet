@@ -9,6 +9,7 @@ import ../rules/list_file
 import ../rules/list_row { Problem }
 import ../rules/money { usd_text }
 import ../rules/roster
+import ./mailing_date { MailingDate }
 
 const most_listed = 20
 
@@ -43,6 +44,7 @@ pub view MyList() {
   <section class="panel my-list" aria-label="My list" tabindex="-1">
     <header>
       <h2>"My list"</h2>
+      if desk.mailing_date is some(date) { <MailingDate date={date}/> }
       <uploads.FileButton
         accept=".csv,text/csv"
         multiple={false}
