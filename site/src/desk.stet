@@ -77,8 +77,10 @@ pub fn remove_clause(seen: Clause) {
 }
 
 pub fn change_supporter(seen: Supporter, make_change: pure fn(edit Supporter)) {
+  // A new gift's age was counted from this date.
+  seen_date = @mailing_date
   change_if(
-    it => it.supporters.has(seen),
+    it => it.supporters.has(seen) and it.mailing_date == seen_date,
     it => {
       if edit it.supporters.first_where(person => person == seen) is some(found) {
         make_change(edit found)

@@ -3,14 +3,20 @@ import text_search
 import widgets/combobox { Combobox }
 import ../desk
 import ../rules/campaign { Entry }
+import ../rules/supporter { Supporter }
 import ./amounts { Amounts }
+
+// In a loaded list, two people may share a name.
+fn label(person: Supporter) -> Text {
+  if person.code == "" { person.name } else { "{person.name} ({person.code})" }
+}
 
 pub view FollowPicker(entry: Entry) {
   var typed = ""
 
   live matches = desk.entries
-    .filter(other => text_search.contains(other.supporter.name, @typed))
-    .map(other => (other.supporter.id, other.supporter.name))
+    .map(other => (other.supporter.id, label(other.supporter)))
+    .filter(option => text_search.contains(option.1, @typed))
 
   <div class="following">
     <p>

@@ -1,5 +1,5 @@
 import test_tabs { css }
-import ../office { enter, open_office }
+import ../office { enter, open_list, open_office }
 
 with test_tabs
 
@@ -23,4 +23,11 @@ test "whoever was last opened is followed" {
   tab.click("Quinn Ito")
   tab.click("Close")
   expect tab.texts(css(".trace")) == ["Skips Quinn"]
+}
+
+test "of two people with one name, either can be followed by their ID" {
+  tab = open_list()
+  enter(tab, "Follow someone else", "e5")
+  tab.click("Open the working for Ana Ruiz")
+  expect tab.texts(css("dialog .code")) == ["ID E5"]
 }

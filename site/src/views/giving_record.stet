@@ -1,7 +1,9 @@
 // A supporter's gifts and pledges, which can be changed to see what the rules make of them.
 import icons { Icon }
+import locale
 import widgets/toasts
 import ../desk
+import ../rules/day { Age, Day, age_at, day_before }
 import ../rules/money { Amount, Usd, usd_text }
 import ../rules/supporter { Basis, DaysAgo, Gift, Payments, Pledge, Supporter }
 
@@ -51,7 +53,13 @@ view GiftRow(person: Supporter, at: Int, gift: Gift) {
   <li>
     <p>
       <b>{usd_text(gift.amount)}</b>
-      if gift.days_ago == 0 { " today" } else { ", {gift.days_ago.with_noun("day", "days")} ago" }
+      if desk.mailing_date is some(mailing) {
+        " on {locale.date(day_before(mailing, gift.days_ago))}"
+      } else if gift.days_ago == 0 {
+        " today"
+      } else {
+        ", {gift.days_ago.with_noun("day", "days")} ago"
+      }
     </p>
     <span class="muted">"Refunded $"</span>
     <input
@@ -89,17 +97,30 @@ view PledgeRow(person: Supporter, at: Int, pledge: Pledge) {
 view GiftForm(person: Supporter) {
   var amount: Amount? = none
   var days_ago: DaysAgo? = 0
+  var date: Day? = desk.mailing_date
+
+  live age: Age? = if desk.mailing_date is some(mailing) {
+    @date.map(it => age_at(mailing, it))
+  } else {
+    @days_ago
+  }
 
   fn add() {
-    gift = Gift { amount: @amount else return, days_ago: @days_ago else return }
+    gift = Gift { amount: @amount else return, days_ago: @age else return }
     desk.change_supporter(person, it => it.add_gift(gift))
     @amount = none
   }
 
   <form on.submit={add()}>
     <label>"Gift in dollars" <input inputmode="decimal" value={edit @amount}/></label>
-    <label>"Days ago" <input inputmode="numeric" value={edit @days_ago}/></label>
-    <button disabled={@amount is none or @days_ago is none}>"Add gift"</button>
+    if desk.mailing_date is none {
+      <label>"Days ago" <input inputmode="numeric" value={edit @days_ago}/></label>
+    } else {
+      <label>
+        "Date" <input type="date" min="2000-01-01" max="2099-12-31" value={edit @date}/>
+      </label>
+    }
+    <button disabled={@amount is none or @age is none}>"Add gift"</button>
   </form>
 }
 

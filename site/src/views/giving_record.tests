@@ -1,6 +1,9 @@
 import json
-import test_tabs { BrowserTab, css }
-import ../office { at_first, enter, open_office, small_campaign, suggested }
+import test_tabs { BrowserTab, css, wait }
+import ../office { at_first, enter, open_campaign, open_office, small_campaign, suggested }
+import ../rules/day { on }
+import ../rules/files { small_file }
+import ../rules/roster { loaded }
 
 with test_tabs
 
@@ -125,4 +128,66 @@ test "Ctrl+Z in the sheet takes back a refund, and not just its text" {
   enter(tab, "Refund of gift 1", "680")
   tab.press_in("Close", "ctrl+z")
   expect room(tab) == "$120" and tab.value("Refund of gift 1") == "0.00"
+}
+
+// Opens the sheet of the supporter with this ID, in the small file, for a mailing on 2027-02-01.
+fn open_loaded_record(code: Str) -> BrowserTab {
+  tab = open_campaign(loaded(small_file))
+  tab.type("Find a supporter", code)
+  wait(1s)
+  tab.click(css(".row-link"))
+  tab.click("Gifts and pledges")
+  tab
+}
+
+test "a loaded supporter's gift is added by its date, and Undo brings it back with the list" {
+  tab = open_loaded_record("B2")
+  expect tab.texts(css("dialog .code")) == ["ID B2"] and not tab.is_visible("Days ago")
+  tab.type("Date", "2026-12-01")
+  enter(tab, "Gift in dollars", "100")
+  expect room(tab) == "$50" and card(tab) == "$25 $35 $50"
+  tab.click("Close")
+
+  enter(tab, "Mailing date", "2026-11-15")
+  tab.click("New supporters")
+  tab.click("Replace my list")
+  tab.click("Undo")
+  expect tab.value("Mailing date") == "2026-11-15"
+  tab.click("Ben Cho")
+  tab.click("Gifts and pledges")
+  expect tab.texts(css(".gifts p")) == ["$100 on Dec 1, 2026", "$1,000 on Oct 5, 2026"]
+  expect room(tab) == "$50"
+}
+
+test "a new gift is dated on the mailing at first, and needs a date from 2000 to 2099" {
+  tab = open_loaded_record("D4")
+  expect tab.value("Date") == "2027-02-01"
+  tab.type("Gift in dollars", "5")
+  for typed in ["", "1999-12-31", "2100-01-01"] {
+    tab.type("Date", typed)
+    expect tab.is_disabled("Add gift")
+  }
+
+  tab.type("Date", "2099-12-31")
+  tab.click("Add gift")
+  expect tab.texts(css(".gifts p")) == ["$5 on Dec 31, 2099"]
+  expect room(tab) == "$1,495" and card(tab) == ""
+}
+
+test "a tab that missed a move of the mailing doesn't misdate a gift" {
+  tab = open_loaded_record("D4")
+  var moved = loaded(small_file)
+  moved.move_mailing(on("2027-06-01"))
+  tab.store(:local, "campaign", json.encode(moved), is_heard: false)
+  enter(tab, "Gift in dollars", "5")
+  expect tab.is_visible("Another tab had changed that. Check it, and try again.")
+  enter(tab, "Gift in dollars", "5")
+  expect tab.texts(css(".gifts p")) == ["$5 on Feb 1, 2027"]
+}
+
+test "what's typed for one supporter isn't left for another with the same name" {
+  tab = open_loaded_record("007")
+  tab.type("Gift in dollars", "900")
+  tab.store(:local, "campaign", json.encode(loaded("ID,Name,Date,Amount\nE5,Ana Ruiz,,")))
+  expect tab.texts(css("dialog .code")) == ["ID E5"] and tab.value("Gift in dollars") == ""
 }

@@ -7,6 +7,7 @@ section, .detail { gap: 0.6rem }
 header { display: flex; flex-wrap: wrap; align-items: center; gap: 0.2rem 1rem }
 .buttons { display: flex; margin-inline-start: auto }
 h2 { margin: 0; font-size: 1.6rem }
+h2, .code { overflow-wrap: anywhere }
 h3 { margin: 0; font: 700 1.1rem var(--font-heading) }
 
 .reply-card {

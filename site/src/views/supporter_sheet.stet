@@ -22,6 +22,9 @@ pub view SupporterSheet(entry: Entry) {
     <div class="parts">
       <header>
         <h2>{entry.supporter.name}</h2>
+        if entry.supporter.code != "" {
+          <span class="code muted">"ID {entry.supporter.code}"</span>
+        }
         <OutcomeMark outcome={entry.suggestion.outcome()}/>
         <div class="buttons">
           <HistoryButtons/>
@@ -61,8 +64,11 @@ view Details(entry: Entry) {
     <tabs.Panel id="details" class="detail">
       match @detail {
         :steps => <Steps steps={working.steps(desk.plan, entry.suggestion)}/>
-        // New supporters reuse the ids, so it's the name that tells one person from another.
-        :record => <GivingRecord key={entry.supporter.name} person={entry.supporter}/>
+        // New supporters reuse the ids, so the name and the loaded ID tell one person from another.
+        :record => <GivingRecord
+          key={(entry.supporter.name, entry.supporter.code)}
+          person={entry.supporter}
+        />
       }
     </tabs.Panel>
   </section>

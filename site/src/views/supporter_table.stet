@@ -11,6 +11,7 @@ import ./amounts { Amounts, OutcomeMark }
 data Row {
   id: Int,
   name: Text,
+  code: Text,
   kept: Usd,
   pledged: Usd,
   room: Usd,
@@ -25,6 +26,7 @@ fn row_for(entry: Entry) -> Row {
   Row {
     id: entry.supporter.id,
     name: entry.supporter.name,
+    code: entry.supporter.code,
     kept: entry.supporter.kept(),
     pledged: entry.supporter.pledged(),
     room: entry.suggestion.room,
@@ -34,7 +36,7 @@ fn row_for(entry: Entry) -> Row {
   }
 }
 
-const columns = [
+const usual_columns = [
   column("name", "Supporter"),
   column("kept", "Net gifts", cell_class: "wide-only", searchable: false),
   column("pledged", "Pledged", cell_class: "wide-only", searchable: false),
@@ -49,6 +51,8 @@ const columns = [
   ),
 ]
 
+const list_columns = usual_columns[..1] + [column("code", "ID")] + usual_columns[1..]
+
 fn is_listed(entry: Entry, band: Band?) -> Bool {
   chosen = band else return true
   entry.suggestion.amounts.any(amount => chosen.holds(amount))
@@ -56,7 +60,8 @@ fn is_listed(entry: Entry, band: Band?) -> Bool {
 
 pub view SupporterTable(edit band: Band?) {
   live rows = desk.entries.filter(entry => is_listed(entry, @band)).map(row_for)
-  live table = data_table.table(@rows, row => "{row.id}", columns)
+  live columns = if desk.mailing_date is none { usual_columns } else { list_columns }
+  live table = data_table.table(@rows, row => "{row.id}", @columns)
 
   // The table does this itself for its search and filter, but it knows nothing of the range.
   task show_first_page {
@@ -79,7 +84,10 @@ pub view SupporterTable(edit band: Band?) {
       <data_table.Search table={@table} label="Find a supporter"/>
       <data_table.Filter table={@table} field="outcome"/>
     </header>
-    <p class="hint">"They're all made up. Pick one to see the working."</p>
+    <p class="hint">
+      if desk.mailing_date is none { "They're all made up. " }
+      "Pick one to see the working."
+    </p>
     <data_table.Table
       table={@table}
       label="Suggested amounts"
@@ -94,6 +102,7 @@ pub view SupporterTable(edit band: Band?) {
 view Cell(row: Row, field: Str) {
   match field {
     "name" => <button class="link row-link" on.click={desk.open_sheet(row.id)}>{row.name}</button>
+    "code" => "{row.code}"
     "kept" => <span class.muted={row.kept == 0}>{usd_text(row.kept)}</span>
     "pledged" => <span class.muted={row.pledged == 0}>{usd_text(row.pledged)}</span>
     "room" => <span class.danger={row.room < 0}>{usd_text(row.room)}</span>

@@ -1,5 +1,5 @@
 import test_tabs { BrowserTab, css, open_tab, wait }
-import ../office { enter }
+import ../office { enter, open_list }
 
 with test_tabs
 
@@ -68,4 +68,24 @@ test "the list stays on its page while the rules change" {
   tab.click("Page 2")
   enter(tab, "Contribution limit", "2000")
   expect showing(tab).starts_with("26–50 of ")
+}
+
+test "a loaded list shows each ID, can be searched by it, and isn't called made up" {
+  tab = open_list()
+  expect tab.texts(css(".supporters tbody td:nth-child(2)")) == ["007", "B2", "C3", "D4", "E5"]
+  expect not tab.screen().contains("made up") and not tab.screen().contains("made-up")
+  for (typed, found) in [("B2", "Ben Cho"), ("007", "Ana Ruiz"), ("ruiz", "Ana Ruiz, Ana Ruiz")] {
+    tab.type("Find a supporter", typed)
+    wait(1s)
+    expect names(tab).join(", ") == found
+  }
+}
+
+test "made-up supporters have no ID, even if the list before them was sorted by it" {
+  tab = open_list()
+  for _ in 0..2 { tab.click("ID") }
+  expect names(tab)[1] == "Dee Park"
+  tab.click("Undo")
+  expect not tab.is_visible("ID") and showing(tab) == "1–25 of 240"
+  expect tab.is_visible("They're all made up. Pick one to see the working.")
 }
