@@ -9,6 +9,7 @@ import ../rules/list_file
 import ../rules/list_row { Problem }
 import ../rules/money { usd_text }
 import ../rules/roster
+import ./list_guide { ListGuide }
 import ./mailing_date { MailingDate }
 
 const most_listed = 20
@@ -61,6 +62,7 @@ pub view MyList() {
     }
     if not @problems.is_empty() { <Problems/> }
     if desk.mailing_date is not none { <Books/> }
+    <ListGuide/>
   </section>
 }
 
