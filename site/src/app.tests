@@ -1,5 +1,6 @@
 import test_tabs { becomes_true, css, open_tab }
-import ./office { at_first, enter, open_office, suggested }
+import ./office { at_first, enter, load, open_list, open_office, suggested }
+import ./rules/files { small_file, spoiled_file }
 
 with test_tabs
 
@@ -74,6 +75,25 @@ test "the page, its table and a sheet fit a phone and a small laptop" {
   }
 }
 
+test "a loaded list, its problems and a sheet fit a phone and a small laptop" {
+  set_time_limit(120s)
+  tab = open_tab("/")
+  load(tab, small_file.replace("B2", "5f0c1e9a7b3d4c28a6e1d90b44c7f213"))
+  load(tab, spoiled_file)
+  tab.click("What the file needs")
+  for width in [360, 800, 1180] {
+    tab.resize(width, 800)
+    expect not tab.overflows_horizontally(css("html"))
+    expect tab.bounding_box(css(".supporters table")).width
+      < tab.bounding_box(css(".supporters")).width - 30.0
+    tab.click("Ben Cho")
+    tab.click("Gifts and pledges")
+    expect not tab.overflows_horizontally(css("dialog"))
+    expect tab.bounding_box("Date").width >= 128.0
+    tab.click("Close")
+  }
+}
+
 test "the table is sorted, searched and filtered" {
   set_time_limit(120s)
   tab = open_office()
@@ -91,6 +111,11 @@ test "the table is sorted, searched and filtered" {
 test "clicking and typing at random never breaks the page" {
   set_time_limit(180s)
   open_office().run_random_steps(80)
+}
+
+test "clicking and typing at random never breaks a loaded list" {
+  set_time_limit(180s)
+  open_list().run_random_steps(80)
 }
 
 test "the suggested amounts sort by the largest, and those with no letter go last" {

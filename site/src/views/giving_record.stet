@@ -7,6 +7,9 @@ import ../rules/day { Age, Day, age_at, day_before }
 import ../rules/money { Amount, Usd, usd_text }
 import ../rules/supporter { Basis, DaysAgo, Gift, Payments, Pledge, Supporter }
 
+// A file may give one ID thousands of gifts or pledges. Past this, only those in view are drawn.
+const most_drawn = 200
+
 pub view GivingRecord(person: Supporter) {
   <dl class="bases">
     for basis in Basis.all {
@@ -23,16 +26,28 @@ pub view GivingRecord(person: Supporter) {
   <h3>"Gifts"</h3>
   <ul class="gifts" tabindex="-1">
     // The size is in the key, so that a double click can't also remove the row that moves up.
-    for at, gift in person.gifts key (person.gifts.size, at) {
-      <GiftRow person={person} at={at} gift={gift}/>
+    if person.gifts.size <= most_drawn {
+      for at, gift in person.gifts key (person.gifts.size, at) {
+        <GiftRow person={person} at={at} gift={gift}/>
+      }
+    } else {
+      for at, gift in person.gifts key (person.gifts.size, at) row_height 40 {
+        <GiftRow person={person} at={at} gift={gift}/>
+      }
     }
     if person.gifts.is_empty() { <li class="muted">"They haven't given yet."</li> }
   </ul>
   <GiftForm person={person}/>
   <h3>"Pledges"</h3>
   <ul class="pledges" tabindex="-1">
-    for at, pledge in person.pledges key (person.pledges.size, at) {
-      <PledgeRow person={person} at={at} pledge={pledge}/>
+    if person.pledges.size <= most_drawn {
+      for at, pledge in person.pledges key (person.pledges.size, at) {
+        <PledgeRow person={person} at={at} pledge={pledge}/>
+      }
+    } else {
+      for at, pledge in person.pledges key (person.pledges.size, at) row_height 40 {
+        <PledgeRow person={person} at={at} pledge={pledge}/>
+      }
     }
     if person.pledges.is_empty() { <li class="muted">"They have no payments to come."</li> }
   </ul>
@@ -54,7 +69,7 @@ view GiftRow(person: Supporter, at: Int, gift: Gift) {
     <p>
       <b>{usd_text(gift.amount)}</b>
       if desk.mailing_date is some(mailing) {
-        " on {locale.date(day_before(mailing, gift.days_ago))}"
+        " on " <span class="date">{locale.date(day_before(mailing, gift.days_ago))}</span>
       } else if gift.days_ago == 0 {
         " today"
       } else {

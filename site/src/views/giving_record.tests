@@ -2,7 +2,7 @@ import json
 import test_tabs { BrowserTab, css, wait }
 import ../office { at_first, enter, open_campaign, open_office, small_campaign, suggested }
 import ../rules/day { on }
-import ../rules/files { small_file }
+import ../rules/files { long_file, small_file }
 import ../rules/roster { loaded }
 
 with test_tabs
@@ -190,4 +190,13 @@ test "what's typed for one supporter isn't left for another with the same name" 
   tab.type("Gift in dollars", "900")
   tab.store(:local, "campaign", json.encode(loaded("ID,Name,Date,Amount\nE5,Ana Ruiz,,")))
   expect tab.texts(css("dialog .code")) == ["ID E5"] and tab.value("Gift in dollars") == ""
+}
+
+test "a sheet with thousands of gifts draws only some of them, and counts them all" {
+  set_time_limit(120s)
+  tab = open_campaign(loaded(long_file(2000, ids: 1, amount: "0.50")))
+  tab.click(css(".row-link"))
+  tab.click("Gifts and pledges")
+  tab.click("Remove gift 2")
+  expect tab.count(css(".gifts p")) < 200 and room(tab) == "$500.50"
 }

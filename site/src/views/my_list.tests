@@ -1,10 +1,12 @@
 import clock { FakeClock }
+import random
 import test_tabs { BrowserTab, css, open_tab, wait }
 import ../office {
   at_first, enter, mail_merge_lines, february_first, load, open_behind, open_list, open_office,
-  suggested,
+  small_campaign, suggested,
 }
 import ../rules/files { long_file, small_download, small_file, spoiled_file }
+import ../rules/random_lists { expected_letters, random_date, random_file, random_records }
 import ../rules/roster { loaded }
 
 with Clock = FakeClock { ms: february_first }, test_tabs
@@ -145,4 +147,39 @@ test "the page says that the list couldn't be saved, for as long as it isn't" {
   expect tab.count(css(".my-list .alert")) == 0
   tab.reload()
   expect mail_merge_lines(tab) == small_download
+}
+
+test "the largest file is loaded and saved, and one more gift is too many" {
+  set_time_limit(240s)
+  tab = open_tab("/")
+  load(tab, long_file(20_000, ids: 5000))
+  letters = List.filled_by(5000, at => "Supporter {at},25,35,75,1400.00,1500.00,S{at},")
+  expect mail_merge_lines(tab)[1..] == letters
+  tab.reload()
+  load(tab, long_file(20_001, ids: 5000))
+  expect listed(tab)
+    == ["Row 20002: The file is too large. It may have up to 20,000 rows below its headings."]
+  expect books(tab) == "Supporters 5,000, Gifts 20,000, Given $500,000, Refunded $0, Pledged $0"
+  expect mail_merge_lines(tab)[1..] == letters
+}
+
+// The proofs are about the source, and this runs the JavaScript that's made from it.
+test "the download agrees with the plain model, on random files" {
+  set_time_limit(180s)
+  var rng = random.new(1)
+  for _ in 0..6 {
+    tab = open_office()
+    records = random_records(edit rng)
+    load(tab, random_file(edit rng, records))
+    mailing = random_date(edit rng)
+    enter(tab, "Mailing date", "{mailing}")
+    lines = if tab.is_disabled("Download for mail merge") {
+      List<Text>()
+    } else {
+      mail_merge_lines(tab)[1..]
+    }
+
+    expect lines == expected_letters(small_campaign().plan, records, mailing)
+    tab.close()
+  }
 }

@@ -1,5 +1,9 @@
 .bands { display: grid; grid-auto-columns: minmax(0, 1fr); grid-auto-flow: column; height: 14rem }
 
+/* An empty chart is as tall as a full one, so that nothing moves under the click that leaves a field. */
+.empty { height: 14rem; margin: 0 }
+.empty + .hint { visibility: hidden }
+
 .band { display: grid; grid-template: 1fr 1.9rem / 100%; gap: 0; height: auto; padding: 0; border-radius: 6px }
 .band:hover { background: var(--secondary) }
 .band[aria-pressed="true"] { background: var(--selected); box-shadow: inset 0 0 0 1px var(--ring) }

@@ -26,10 +26,8 @@ pub view SpreadChart(edit chosen: Band?) {
         </button>
       }
     </div>
-    <p class="hint">
-      "Each bar counts letters. Pick a range to list the supporters who are in it."
-    </p>
   }
+  <p class="hint">"Each bar counts letters. Pick a range to list the supporters who are in it."</p>
 }
 
 view Bars(counts: [Int], tallest: Int) {

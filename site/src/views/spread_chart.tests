@@ -62,3 +62,13 @@ test "the chart says so when nobody gets a letter" {
   enter(tab, "Contribution limit", "0.01")
   expect tab.is_visible("Nobody gets a letter. Raise the limit, or skip fewer people.")
 }
+
+test "the click that leaves a limit with no letters under it still lands" {
+  set_time_limit(120s)
+  tab = open_office()
+  before = tab.bounding_box(css(".chart")).height
+  tab.type("Contribution limit", "7")
+  tab.click("Room left")
+  expect tab.texts(css(".row-link"))[0] == "Pat Dunne" and tab.count(css(".band")) == 0
+  expect tab.bounding_box(css(".chart")).height == before
+}

@@ -36,8 +36,8 @@ fn row_for(entry: Entry) -> Row {
   }
 }
 
-const usual_columns = [
-  column("name", "Supporter"),
+const columns = [
+  column("name", "Supporter", also_shows: ["code"]),
   column("kept", "Net gifts", cell_class: "wide-only", searchable: false),
   column("pledged", "Pledged", cell_class: "wide-only", searchable: false),
   column("room", "Room left", searchable: false),
@@ -51,8 +51,6 @@ const usual_columns = [
   ),
 ]
 
-const list_columns = usual_columns[..1] + [column("code", "ID")] + usual_columns[1..]
-
 fn is_listed(entry: Entry, band: Band?) -> Bool {
   chosen = band else return true
   entry.suggestion.amounts.any(amount => chosen.holds(amount))
@@ -60,8 +58,7 @@ fn is_listed(entry: Entry, band: Band?) -> Bool {
 
 pub view SupporterTable(edit band: Band?) {
   live rows = desk.entries.filter(entry => is_listed(entry, @band)).map(row_for)
-  live columns = if desk.mailing_date is none { usual_columns } else { list_columns }
-  live table = data_table.table(@rows, row => "{row.id}", @columns)
+  live table = data_table.table(@rows, row => "{row.id}", columns)
 
   // The table does this itself for its search and filter, but it knows nothing of the range.
   task show_first_page {
@@ -101,8 +98,10 @@ pub view SupporterTable(edit band: Band?) {
 
 view Cell(row: Row, field: Str) {
   match field {
-    "name" => <button class="link row-link" on.click={desk.open_sheet(row.id)}>{row.name}</button>
-    "code" => "{row.code}"
+    "name" => {
+      <button class="link row-link" on.click={desk.open_sheet(row.id)}>{row.name}</button>
+      if row.code != "" { <small class="code muted">"ID {row.code}"</small> }
+    }
     "kept" => <span class.muted={row.kept == 0}>{usd_text(row.kept)}</span>
     "pledged" => <span class.muted={row.pledged == 0}>{usd_text(row.pledged)}</span>
     "room" => <span class.danger={row.room < 0}>{usd_text(row.room)}</span>

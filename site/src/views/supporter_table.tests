@@ -72,7 +72,7 @@ test "the list stays on its page while the rules change" {
 
 test "a loaded list shows each ID, can be searched by it, and isn't called made up" {
   tab = open_list()
-  expect tab.texts(css(".supporters tbody td:nth-child(2)")) == ["007", "B2", "C3", "D4", "E5"]
+  expect tab.texts(css(".supporters .code")) == ["ID 007", "ID B2", "ID C3", "ID D4", "ID E5"]
   expect not tab.screen().contains("made up") and not tab.screen().contains("made-up")
   for (typed, found) in [("B2", "Ben Cho"), ("007", "Ana Ruiz"), ("ruiz", "Ana Ruiz, Ana Ruiz")] {
     tab.type("Find a supporter", typed)
@@ -81,11 +81,9 @@ test "a loaded list shows each ID, can be searched by it, and isn't called made 
   }
 }
 
-test "made-up supporters have no ID, even if the list before them was sorted by it" {
+test "made-up supporters have no ID, and are called made up" {
   tab = open_list()
-  for _ in 0..2 { tab.click("ID") }
-  expect names(tab)[1] == "Dee Park"
   tab.click("Undo")
-  expect not tab.is_visible("ID") and showing(tab) == "1–25 of 240"
+  expect tab.count(css(".supporters .code")) == 0 and showing(tab) == "1–25 of 240"
   expect tab.is_visible("They're all made up. Pick one to see the working.")
 }

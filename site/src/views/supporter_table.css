@@ -1,0 +1,1 @@
+.code { display: block; font-weight: 400; white-space: normal; overflow-wrap: anywhere }
