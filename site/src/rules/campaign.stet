@@ -6,7 +6,7 @@ import ./list_row { Row }
 import ./made_up
 import ./plan { Plan }
 import ./presets { Preset }
-import ./roster { is_gathered }
+import ./roster { cents_in, is_gathered }
 import ./suggestion { Suggestion, suggest }
 import ./supporter { Gift, Supporter, cents_counted }
 
@@ -36,6 +36,13 @@ pub fn Campaign.load(edit self, rows: [Row], today: Day) {
   spec mailing = (old @mailing_date) else today
   claim @plan == old @plan and @mailing_date == mailing
   claim is_gathered(@supporters, rows, mailing)
+
+  // No suggested amount takes an ID past the limit, on top of all that the file has for it.
+  claim every person in @supporters {
+    every amount in suggest(@plan, person).amounts {
+      cents_in(rows, person.code) + amount * 100 <= @plan.limit.units
+    }
+  }
 
   date = @mailing_date else today
   @supporters = roster.supporters(rows, date)

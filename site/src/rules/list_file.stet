@@ -62,7 +62,11 @@ fn column_named(heading: Str) -> Column? {
 fn columns_of(headings: Line) -> List<Column?> {
   claim if succeeds { result == headings.texts.map(column_named) }
 
-  // A second column of amounts would go uncounted.
+  // Gifts would go uncounted if their column were missing, or if there were a second.
+  claim if succeeds {
+    result.has(:id) and result.has(:name) and result.has(:date) and result.has(:amount)
+  }
+
   claim if succeeds {
     every column: Column { result.count(other => other == column) <= 1 }
   }

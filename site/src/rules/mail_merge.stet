@@ -96,9 +96,13 @@ pub fn csv_text(chosen: Campaign) -> Text {
   "\u{feff}{top}{writer.take_text()}"
 }
 
-// The writer would put every heading in quotes, on account of the one that's "ID".
+// These are written out, since the writer would put them all in quotes for the one that's "ID".
 fn heading_line(is_loaded: Bool) -> Text {
   claim csv.is_written_table(result, [headings(is_loaded)], ',', true)
 
-  "{headings(is_loaded).join(",")}\r\n"
+  if is_loaded {
+    "Name,Amount 1,Amount 2,Amount 3,Room left,Limit,ID,Address\r\n"
+  } else {
+    "Name,Amount 1,Amount 2,Amount 3,Room left,Limit\r\n"
+  }
 }

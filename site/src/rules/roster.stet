@@ -53,7 +53,14 @@ pub fn supporters(rows: [Row], mailing: Day) -> List<Supporter> {
   claim is_gathered(result, rows, mailing)
 
   var codes = List<Text>(), groups = Map<Text, List<Row>>()
-  for row in rows {
+  for at, row in rows {
+    invariant every place, code in codes { not codes[..place].has(code) }
+    invariant every code: Text { groups.has(code) == codes.has(code) }
+    invariant every earlier in rows[..at] { groups.has(earlier.code) }
+    invariant every code, own in groups {
+      own.size > 0 and own == rows[..at].filter(other => other.code == code)
+    }
+
     if not groups.has(row.code) { codes.push(row.code) }
     groups.get_or_insert(row.code, []).push(row)
   }
@@ -65,6 +72,7 @@ fn supporter_from(id: Int, own: [Row], mailing: Day) -> Supporter {
   require own.size > 0
   claim result.code == own[0].code and has_just(result, own, mailing)
 
+  proof rows_add_up(own, mailing)
   Supporter {
     id,
     code: own[0].code,
@@ -73,6 +81,35 @@ fn supporter_from(id: Int, own: [Row], mailing: Day) -> Supporter {
     // Of two gifts on one day, the latest is listed first, and that's the lower row.
     gifts: own.filter_map(row => gift_in(row, mailing)).reversed().sorted_by(gift => gift.days_ago),
     pledges: own.filter_map(row => row.pledge),
+  }
+}
+
+proof fn rows_add_up(own: [Row], mailing: Day) {
+  spec gifts = own.filter_map(row => gift_in(row, mailing))
+  spec pledges = own.filter_map(row => row.pledge)
+  claim own.sum(row_cents)
+    == gifts.sum(gift => gift.amount.units)
+      - gifts.sum(gift => gift.refunded.units)
+      + pledges.sum(pledge => pledge.monthly.units * pledge.payments_left)
+
+  if own.size > 0 { rows_add_up(own[..own.size - 1], mailing) }
+}
+
+// Someone's room is the same, whatever the order of the rows and whatever the mailing date.
+pub proof fn order_and_date_leave_room(
+  rows: [Row],
+  reordered: [Row],
+  mailing: Day,
+  other_mailing: Day,
+  people: [Supporter],
+  others: [Supporter],
+) {
+  require is_permutation(rows, reordered)
+  require is_gathered(people, rows, mailing) and is_gathered(others, reordered, other_mailing)
+  claim every person in people {
+    any other in others {
+      other.code == person.code and cents_counted(other) == cents_counted(person)
+    }
   }
 }
 
