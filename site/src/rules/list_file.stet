@@ -113,7 +113,12 @@ fn rows_of(lines: [Line]) -> List<Row> {
   }
 
   var rows = List<Row>(), problems = List<Problem>(), names = Map<Text, FirstName>()
-  for line in lines[1..] {
+  for done, line in lines[1..] {
+    // A line is only ever left out along with a problem, which refuses the file.
+    invariant if problems.is_empty() {
+      rows.size == done and every at, row in rows { is_line_read(row, lines[at + 1], columns) }
+    }
+
     if line.damage is some(damage) {
       problems.push(Problem { row: line.number, text: damage_text(damage) })
     } else if line.texts.size != columns.size {

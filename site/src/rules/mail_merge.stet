@@ -78,7 +78,6 @@ pub fn csv_text(chosen: Campaign) -> Text {
   // Only the name is marked as words, since that would put a ' before an ID such as 007.
   var writer = csv.Writer.for_people(',', [:words])
   for at in 1..table.size {
-    invariant writer.escapes_formulas() and writer.separator_byte() == ','
     invariant csv.is_written_table(top.bytes + writer.pending_text().bytes, table[..at], ',', true)
 
     spec before = top.bytes + writer.pending_text().bytes
