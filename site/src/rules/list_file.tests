@@ -74,6 +74,7 @@ test "rows are numbered as in a spreadsheet, which counts empty ones but no brea
 test "a row that isn't CSV or UTF-8 is a problem, and those below it are still checked" {
   expect places("{headings}1,Al \"Big\" Bo,,\n2,\"Cy\" Jr,,\n3,5\" Di,,\n4,,,") == "2, 3, 4, 5 Name"
   expect places(concat([headings, "1,Zo", [0xeb], ",,\n2,,,"])) == "2, 3 Name"
+  expect places(concat([headings, "1,\"Zo", [0xeb], "\nIto\",,\n2,,,"])) == "2, 3 Name"
   expect places([0xff, 0xfe, 'I', 0, 'D', 0]) == "1"
 }
 

@@ -17,6 +17,9 @@ test "the mailing date is today at first, by the device's own calendar" {
   wait(48h)
   tab.reload()
   expect shown(tab) == "2027-01-31"
+  tab.click("Ben Cho")
+  tab.click("Gifts and pledges")
+  expect tab.texts(css(".gifts p")) == ["$1,000 on Oct 5, 2026"]
 }
 
 test "clauses count back from the mailing date, which is saved and can be undone" {

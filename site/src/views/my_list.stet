@@ -61,7 +61,12 @@ pub view MyList() {
       </p>
     }
     if not @problems.is_empty() { <Problems/> }
-    if desk.mailing_date is not none { <Books/> }
+    if desk.mailing_date is not none {
+      <p class="hint">
+        "Clauses count days back from the mailing date. It doesn't change anyone's room."
+      </p>
+      <Books/>
+    }
     <ListGuide/>
   </section>
 }
