@@ -15,11 +15,11 @@ A page on which a campaign's finance director builds the rules that choose three
 4. Pick a **supporter** to see their reply card, their room and each step of the working, which names the amounts that came out or were added, and says why if the card is short. You can give them a gift, a refund or a pledge there, and watch the amounts change.
 5. **Download** a CSV file with a row for each letter.
 
-A number counts once you press Enter or leave its field. A new friendly figure, gift or pledge needs Enter or its button, and Escape closes a supporter's sheet without a refund that you're still typing.
+A number, or a mailing date that you type, counts once you press Enter or leave its field. A new friendly figure, gift or pledge needs Enter or its button, and Escape closes a supporter's sheet without a refund that you're still typing.
 
-A number in the rules that's refused stays in its field, marked in red, and stops the download. If you change something else first, the field may go back to its old value, with a notice that quotes what you typed.
+A number in the rules, or a mailing date, that's refused stays in its field, marked in red, and stops the download. If you change something else first, the field may go back to its old value, with a notice that quotes what you typed.
 
-Undo goes back up to 100 changes, until you reload or another tab makes a change. A tab that has missed another's save catches up before it changes or downloads anything. If the clause or supporter that you were editing has changed, it says so and leaves your edit out.
+Undo goes back up to 100 changes, until you reload or another tab makes a change. A tab that has missed another's save catches up before it changes or downloads anything. If the clause or supporter that you were editing has changed, or the mailing date of that supporter's list, it says so and leaves your edit out.
 
 ## Your own list
 
@@ -54,7 +54,16 @@ These are **proved** of `suggest`, in site/src/rules/suggestion.stet, for every 
 
 What each clause does is **proved** too: who's in each group, which gift is the latest, largest or typical, each scaled amount to the cent, and which friendly figure each rounding picks. The claims follow "Where the brief was silent", below.
 
-The text of the mail-merge file is **proved**, for every campaign, to read back as CSV with its headings and then one row for each letter, in order. A row has that supporter's name, just their amounts, their room and the limit, and none of its amounts takes them past the limit. A name may have a ' added, so that a spreadsheet won't run it. That one such as =1+1 gets it is only tested.
+These are **proved** of a loaded list, once its file has been split into cells.
+
+- Unless the file is refused, it has the four headings that it needs, none of the eight is repeated, and each row below them that isn't empty is read once. A row has no gift, or no pledge, only if all the cells for one are blank.
+- There's one supporter for each ID. They have each gift, refund and pledge of the rows with that ID exactly once, and no other. So no suggested amount takes an ID past the limit, on top of all that the file has for it.
+- Neither the order of the rows nor the mailing date changes anyone's room. Moving the mailing keeps each gift's date, amount and refund, and each pledge.
+- A load keeps your rules, and the mailing date if there is one.
+
+Splitting the file into rows and cells, matching its headings, and reading a sum or a date from its text are only tested. So is that a good file is accepted, and that a refused one changes nothing on the page.
+
+The text of the mail-merge file is **proved**, for every campaign, to read back as CSV with its headings and then one row for each letter, in order. A row has that supporter's name, just their amounts, their room and the limit, and for a loaded list their ID and address. None of its amounts takes them past the limit. A name, an ID or an address may have a ' added, so that a spreadsheet won't run it. That one such as =1+1 gets it, and that an ID such as 007 doesn't, is only tested.
 
 It's also proved that the working of anyone who isn't skipped ends at their amounts, that each amount is in exactly one of the chart's ranges, that an added gift takes its full room, and that a refund is accepted exactly when it's from nothing up to its whole gift.
 
@@ -62,7 +71,7 @@ It's also proved that the working of anyone who isn't skipped ends at their amou
 
 **Checked at run time:** the range of each number, and that a refund is within its gift, as it's typed or loaded.
 
-**Only tested:** that the controls change the right thing, where a new gift is listed, that Download saves the file for the newest campaign and waits for a refused number, the words of its headings, saving, two tabs, Undo, the charts' counts, the list's pages, the totals, the working's words and earlier steps, and all that the page draws. Most of those tests use figures that were worked out by hand. Downloads are also compared with a plain model of the rules, for all 240 supporters under each preset and for random campaigns.
+**Only tested:** that the controls change the right thing, where a new gift is listed, that Download saves the file for the newest campaign and waits for a refused number, the words of its headings, a file's size limits and its list of problems, a loaded supporter's name, address and place in the list, that the lower row is the latest, shared names, asking before a list is replaced, saving, two tabs, Undo, the charts' counts, the list's pages, the totals, the working's words and earlier steps, and all that the page draws. Most of those tests use figures that were worked out by hand. Downloads are also compared with a plain model of the rules, for all 240 supporters under each preset, for random campaigns and for random files.
 
 ## What the owner has decided
 
@@ -88,8 +97,20 @@ No question is open.
 - Scaling is to the nearest cent, with half a cent going up, and stops at $1,000,000,000.
 - Letters ask for whole dollars. Every multiple of $500 is friendly, and halfway rounds up. That includes $0, so a small amount can round to nothing before it's lifted to the smallest amount.
 
+For a loaded list:
+
+- The mailing date, and a gift's date in the sheet, are from 2000 to 2099 too. A new gift is dated on the mailing at first. Once New supporters has replaced a list, the next list's mailing date is today again.
+- The totals and shared names are those of the list as it stands, so they follow what you change in a sheet, and are still there after a reload.
+- An ID's rows must have exactly the same name, letter case included. In telling you of a name that different IDs share, letter case is ignored.
+- A Refunded with no gift in its row is half a gift, even if it's 0. A row with something only in an ignored column isn't empty, so it needs an ID and a name.
+- Money has at most two decimal places, so 12.5 is $12.50, and 10.500 and .50 are refused.
+- Empty rows don't count toward the 20,000, and may come before the headings. If the headings are wrong, or there are too many rows, only that is listed.
+- A row whose quotes are out of place, or that isn't UTF-8, is a problem even if that's in an ignored column.
+- The download keeps 007 as it is, but a spreadsheet that opens it may still show 7, unless you import that column as text.
+- The whole campaign has to fit in the 5 MB or so that a browser gives a site. A file of 20,000 rows, each with a gift and a pledge, and with long IDs and addresses, takes about half of that.
+
 ## The code
 
-site/src/rules has the rules, with no vars or views. site/src/desk.stet has the state, and site/src/views draws it. The page tests share the six supporters in site/src/office.tests. The plain model is site/src/rules/model.tests. It and each `spec fn` repeat the rules on purpose, so don't merge them with the code.
+site/src/rules has the rules, with no vars or views. A file goes through list_file.stet, list_row.stet and roster.stet there. Every gift is kept as its age in days at the mailing, which is negative for a later one, so the clauses treat loaded and made-up gifts alike, and moving the mailing changes every age. site/src/desk.stet has the state, and site/src/views draws it. The page tests share the six supporters in site/src/office.tests. The plain model is site/src/rules/model.tests, with random_lists.tests for files. It and each `spec fn` repeat the rules on purpose, so don't merge them with the code.
 
-The page uses Stet's look, data_table, sortable, undo, icons, dialog, menus, tabs, toasts, tooltips, shortcuts and combobox. It leaves out extra/panes, since the clauses need one width and the two columns merge on a narrow screen. The ledger and the gifts in a supporter's sheet are a sum and a few rows of fields, with nothing to sort or filter, so they're plain lists and not data tables. This copy of Stet has no part for charts, so those are HTML and CSS.
+The page uses Stet's look, data_table, sortable, undo, icons, dialog, menus, tabs, toasts, tooltips, shortcuts, combobox and uploads' file button. It has no upload queue, since nothing is sent. It leaves out extra/panes, since the clauses need one width and the two columns merge on a narrow screen. The ledger and the gifts in a supporter's sheet are a sum and a few rows of fields, with nothing to sort or filter, so they're plain lists and not data tables. So are a file's problems and shared names, which are sentences to read in order. This copy of Stet has no part for charts, so those are HTML and CSS.
