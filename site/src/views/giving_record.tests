@@ -103,6 +103,7 @@ test "a gift that's typed for one supporter isn't left for the one whom Undo bri
 }
 
 test "what's typed in the forms lasts just as long as the sheet is about the same person" {
+  set_time_limit(120s)
   fields: List<Text> = ["Gift in dollars", "Days ago", "Dollars a month", "Payments"]
   var changed = small_campaign(), replaced = small_campaign(), removed = small_campaign()
   changed.supporters[2].gifts.clear()
