@@ -1,8 +1,16 @@
 // When the page downloads a file. These run in Chromium, since the simulated browser doesn't send a
 // form at all the same keys.
 import clock { FakeClock }
-import test_tabs { BrowserTab, css, open_tab }
-import ./office { enter, february_first, load, suggested }
+import random
+import test_tabs { BrowserTab, css, open_tab, wait }
+import time { Date }
+import ./office { enter, february_first, load, open_campaign, small_campaign, suggested }
+import ./rules/campaign
+import ./rules/clause { Clause }
+import ./rules/model { expected_lines }
+import ./rules/money { Usd }
+import ./rules/random_campaigns { one_of }
+import ./rules/supporter { Gift, Supporter }
 
 with Clock = FakeClock { ms: february_first }, test_tabs
 
@@ -106,4 +114,128 @@ test "Enter in the rules, the search or a gift's date gives no file" {
   tab.click("Close")
   expect tab.texts(css(".supporters tbody tr:last-child td"))[3] == "$1,400"
   expect files(tab) == []
+}
+
+// Tabs once round the page, or the dialog that's open, and presses Enter in each field and choice.
+// It finds them for itself, so it also tries any that's added later.
+fn expect_no_file_from_any_field(tab: BrowserTab, within: Str) {
+  field = "{within} :is(input:not([hidden]), select, textarea)"
+  var tried = Set<Text>()
+  for _ in 0..300 {
+    if tried.size == tab.count(css(field)) { break }
+    tab.press("tab")
+    if tab.count(css("{field}:focus")) == 0 { continue }
+
+    name = tab.name_of(css(":focus"))
+    tried.add(name)
+
+    // The first may open a list or a calendar, which the second picks from.
+    tab.press("enter")
+    tab.press("enter")
+    culprit: Text? = if files(tab) != [] or tells_of_a_file(tab) { name } else { none }
+    expect culprit == none
+  }
+
+  expect tried.size == tab.count(css(field)) and tried.size > 0
+}
+
+test "no field or choice gives a file at Enter, with made-up supporters or a loaded list" {
+  set_time_limit(240s)
+  var every_field = small_campaign()
+  every_field.plan.clauses += [
+    Clause { id: 4, action: :start_at(40), audience: :lapsed(180) },
+    Clause { id: 5, action: :scale(50), audience: :major(250) },
+  ]
+  tab = in_chromium(open_campaign(every_field))
+
+  // A phone's table has one more choice, which sorts it.
+  tab.resize(390, 800)
+  for (is_loaded, giver) in [(false, "Maya Okafor"), (true, "Cy Dole")] {
+    if is_loaded { load(tab, two_supporters) }
+    expect_no_file_from_any_field(tab, "main")
+    tab.click("Filter by Outcome")
+    expect_no_file_from_any_field(tab, ":popover-open")
+    tab.press("escape")
+    tab.click(giver)
+    tab.click("Gifts and pledges")
+    expect_no_file_from_any_field(tab, "dialog")
+    tab.click("Close")
+  }
+}
+
+table Field | label: Str           | accepted: List<Text>                       | refused: List<Text> {
+  date      | "Mailing date"       | ["2027-01-10", "2027-02-02", "2028-03-01"] | ["1999-12-31", ""]
+  limit     | "Contribution limit" | ["90.00", "130.00", "1500.00"]             | ["$500", ""]
+  days      | "Days in clause 1"   | ["3", "14", "500"]                         | ["-5", "2,5"]
+}
+
+// The plain model's file for what the fields show. There's none while one of them is refused.
+fn file_as_shown(tab: BrowserTab) -> List<Text>? {
+  if Field.all.any(field => field.refused.has(tab.value(field.label))) { return none }
+
+  var shown = campaign.sample()
+  shown.plan.limit = try Usd.read(tab.value(Field.limit.label))
+  shown.plan.clauses[0].audience = :recent(try tab.value(Field.days.label).to_int())
+  days_ago =
+    time.days_between(try Date.parse("2027-01-18"), try Date.parse(tab.value(Field.date.label)))
+  shown.supporters = [
+    Supporter { id: 0, name: "Cy Dole", gifts: [Gift { days_ago, amount: 40 }] },
+    Supporter { id: 1, name: "Dee Park" },
+  ]
+  letters =
+    expected_lines(shown).map(line => "{line},{if line.starts_with("Cy") { "C3" } else { "D4" }},")
+  [headings] + letters
+}
+
+type Press = click | enter | space | held_enter
+
+fn press(tab: BrowserTab, button: Str, how: Press) {
+  match how {
+    :click => tab.click(button)
+    :enter | :space => tab.press_in(button, how.name)
+    :held_enter => {
+      tab.focus(button)
+      tab.key_down("enter")
+      tab.key_repeat("enter")
+      tab.key_up("enter")
+    }
+  }
+}
+
+test "among random entries, there's one file for each press, and it's as the page showed" {
+  set_time_limit(240s)
+  tab = open_two_supporters()
+  var rng = random.new(1), asked_for = List<List<Text>>()
+  for _ in 0..120 {
+    field = one_of(edit rng, Field.all)
+    choices = if rng.below(5) == 0 { field.refused } else { field.accepted }
+    tab.type(field.label, one_of(edit rng, choices))
+    if rng.below(3) > 0 {
+      tab.press(if rng.below(2) == 0 { "enter" } else { "tab" })
+    }
+
+    if rng.below(2) == 0 {
+      if file_as_shown(tab) is some(file) { asked_for.push(file) }
+      press(tab, download, one_of(edit rng, Press.all))
+    }
+
+    // Only ten downloads may begin in 1.2 seconds.
+    wait(200ms)
+    expect files(tab) == asked_for
+  }
+
+  expect asked_for.size >= 20
+}
+
+test "each button gives its own file once, however it's pressed" {
+  set_time_limit(120s)
+  tab = open_two_supporters()
+  tab.click("What the file needs")
+  var names = List<Text>()
+  for how in Press.all {
+    press(tab, download, how)
+    press(tab, "Download an example file", how)
+    names += ["suggested-amounts.csv", "example-supporters.csv"]
+    expect tab.downloads().map(file => file.name) == names
+  }
 }
