@@ -116,6 +116,19 @@ test "Enter in the rules, the search or a gift's date gives no file" {
   expect files(tab) == []
 }
 
+// A browser sends a form with no submit button if it has just one field, which would reload the
+// page.
+test "with no clauses, Enter in the few fields that are left gives no file, and keeps Undo" {
+  set_time_limit(120s)
+  tab = in_chromium(open_tab("/"))
+  tab.click("Presets")
+  tab.click("Blank page")
+  for field in ["Contribution limit", "Smallest amount to ask for, in dollars"] {
+    tab.press_in(field, "enter")
+    expect files(tab) == [] and tab.is_enabled("Undo") and tab.is_focused(field)
+  }
+}
+
 // Tabs once round the page, or the dialog that's open, and presses Enter in each field and choice.
 // It finds them for itself, so it also tries any that's added later.
 fn expect_no_file_from_any_field(tab: BrowserTab, within: Str) {

@@ -20,11 +20,15 @@ pub view Masthead() {
       <button class="ghost" on.click={replace_supporters()}>
         <Icon name={icons.shuffle}/> "New supporters"
       </button>
-      // The rules' number fields say `form="mailing"`, so one that's refused stops the download.
-      <form id="mailing" on.submit={download()}>
-        // Enter in a field presses its form's first button, and mustn't start a download.
-        <button hidden disabled>"Enter"</button>
-        <button class="primary" disabled={desk.totals.letters == 0}>
+      // The rules' numbers and the mailing date say `form="mailing"`, so one that's refused stops
+      // the download. Enter in a field can send its form, so only the button's own press downloads.
+      <form id="mailing">
+        <button
+          type="button"
+          class="primary"
+          disabled={desk.totals.letters == 0}
+          on.click={download()}
+        >
           <Icon name={icons.download}/> "Download for mail merge"
         </button>
       </form>
@@ -41,6 +45,10 @@ action replace_supporters() {
 }
 
 fn download() {
+  fields = document.get_element_by_id("mailing")?.as<HTMLFormElement>()
+    else panic("the masthead draws that form")
+  if not fields.report_validity() { return }
+
   Files.download(File([mail_merge.csv_text(desk.newest())], "suggested-amounts.csv"))
   letters = desk.totals.letters.with_noun("letter", "letters")
   toasts.show("The file has {letters}, under a limit of {usd_text(desk.plan.limit)}.")
