@@ -9,11 +9,15 @@ import ./views/final_steps { FinalSteps }
 import ./views/friendly_figures { FriendlyFigures }
 import ./views/history_buttons { run_shortcut }
 import ./views/limit_field { LimitField }
+import ./views/list_guide { ListGuide }
 import ./views/masthead { Masthead }
 import ./views/my_list { MyList }
 import ./views/summary { Summary }
 import ./views/supporter_sheet { SupporterSheet }
 import ./views/supporter_table { SupporterTable }
+
+// A file comes only from the two views that have a button for one.
+claim never uses Files.download except [Masthead, ListGuide]
 
 view Page() {
   // The range that was picked in the chart, to which the table is narrowed.
