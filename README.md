@@ -13,7 +13,7 @@ A page on which a campaign's finance director builds the rules that choose three
 2. Build the **clauses**, or begin from a preset. A clause starts from the latest, largest or typical gift or from a set amount, scales the three amounts, spreads them apart, rounds them, or skips the letter. Each is for everyone or for one group, such as recent givers. Under each, you can follow what it did for one supporter.
 3. Look at **the spread**, by amount or against the limit. Picking, changing or clearing a range shows the first page of its supporters, and keeps the list's order, search and filter.
 4. Pick a **supporter** to see their reply card, their room and each step of the working, which names the amounts that came out or were added, and says why if the card is short. You can give them a gift, a refund or a pledge there, and watch the amounts change.
-5. **Download** a CSV file with a row for each letter.
+5. **Download** a CSV file with a row for each letter. It follows the mailing date and the rules that the page shows. A file comes only when you press its button, once for each press, and never from Enter in a field.
 
 A number, or a mailing date that you type, counts once you press Enter or leave its field. A new friendly figure, gift or pledge needs Enter or its button, and Escape closes a supporter's sheet without a refund that you're still typing.
 
@@ -69,9 +69,11 @@ It's also proved that the working of anyone who isn't skipped ends at their amou
 
 **Where the proofs stop.** They cover calls that return. `suggest` is proved not to panic unless the sum of someone's gifts and pledges overflows, and elsewhere that's only tested. They rely on the claims of Stet's own libraries, such as its CSV writer. They're about the source in site/src/rules, and not the views or the JavaScript that's made from it.
 
+**Checked by the compiler:** that only the masthead and the guide to a list's file have code that downloads.
+
 **Checked at run time:** the range of each number, and that a refund is within its gift, as it's typed or loaded.
 
-**Only tested:** that the controls change the right thing, where a new gift is listed, that Download saves the file for the newest campaign and waits for a refused number, the words of its headings, a file's size limits and its list of problems, a loaded supporter's name, address and place in the list, that the lower row is the latest, shared names, asking before a list is replaced, saving, two tabs, Undo, the charts' counts, the list's pages, the totals, the working's words and earlier steps, and all that the page draws. Most of those tests use figures that were worked out by hand. Downloads are also compared with a plain model of the rules, for all 240 supporters under each preset, for random campaigns and for random files.
+**Only tested:** that the controls change the right thing, where a new gift is listed, that a file comes only at a press of its button and just once, that Download saves the file for the newest campaign and waits for a refused number or date, the words of its headings, a file's size limits and its list of problems, a loaded supporter's name, address and place in the list, that the lower row is the latest, shared names, asking before a list is replaced, saving, two tabs, Undo, the charts' counts, the list's pages, the totals, the working's words and earlier steps, and all that the page draws. Most of those tests use figures that were worked out by hand. Downloads are also compared with a plain model of the rules, for all 240 supporters under each preset, for random campaigns and for random files.
 
 ## What the owner has decided
 
@@ -111,6 +113,6 @@ For a loaded list:
 
 ## The code
 
-site/src/rules has the rules, with no vars or views. A file goes through list_file.stet, list_row.stet and roster.stet there. Every gift is kept as its age in days at the mailing, which is negative for a later one, so the clauses treat loaded and made-up gifts alike, and moving the mailing changes every age. site/src/desk.stet has the state, and site/src/views draws it. The page tests share the six supporters in site/src/office.tests. The plain model is site/src/rules/model.tests, with random_lists.tests for files. It and each `spec fn` repeat the rules on purpose, so don't merge them with the code.
+site/src/rules has the rules, with no vars or views. A file goes through list_file.stet, list_row.stet and roster.stet there. Every gift is kept as its age in days at the mailing, which is negative for a later one, so the clauses treat loaded and made-up gifts alike, and moving the mailing changes every age. site/src/desk.stet has the state, and site/src/views draws it. The page tests share the six supporters in site/src/office.tests. site/src/downloads.tests presses Enter in every field, and runs in Chromium, which sends a form at some keys where the simulated browser doesn't. The plain model is site/src/rules/model.tests, with random_lists.tests for files. It and each `spec fn` repeat the rules on purpose, so don't merge them with the code.
 
 The page uses Stet's look, data_table, sortable, undo, icons, dialog, menus, tabs, toasts, tooltips, shortcuts, combobox and uploads' file button. It has no upload queue, since nothing is sent. It leaves out extra/panes, since the clauses need one width and the two columns merge on a narrow screen. The ledger and the gifts in a supporter's sheet are a sum and a few rows of fields, with nothing to sort or filter, so they're plain lists and not data tables. So are a file's problems and shared names, which are sentences to read in order. This copy of Stet has no part for charts, so those are HTML and CSS.

@@ -1,5 +1,5 @@
-// When the page downloads a file. These run in Chromium, since the simulated browser doesn't send a
-// form at all the same keys.
+// When the page downloads a file. These run in Chromium, where Enter can send a form that the
+// simulated browser wouldn't.
 import clock { FakeClock }
 import random
 import test_tabs { BrowserTab, css, open_tab, wait }
