@@ -7,6 +7,11 @@ A page on which a campaign's finance director builds the rules that choose three
     stet test --thorough --scripts   # runs the tests, some of them in Chromium
     stet release                     # writes the site to site/dist
 
+## Open questions
+
+1. **Should a supporter without room for the featured amount get the dinner letter?** The ticket puts it on each letter's card, but no suggestion may pass the limit. So someone with $150 of room keeps their usual card, with no $250 on it, and their working says why. They're still in the download.
+2. **May the featured amount be under the smallest amount?** The ticket allows it from $1, but no card asks for less than the smallest amount. So it's accepted and goes on no card, and the page says so under the field. Lower the smallest amount to use it.
+
 ## Using it
 
 1. Enter the **contribution limit**. The $1,500 that's there at first is only an example.
@@ -20,6 +25,20 @@ A number, or a mailing date that you type, counts once you press Enter or leave 
 A number in the rules, or a mailing date, that's refused stays in its field, marked in red, and stops the download. If you change something else first, the field may go back to its old value, with a notice that quotes what you typed.
 
 Undo goes back up to 100 changes, until you reload or another tab makes a change. A tab that has missed another's save catches up before it changes or downloads anything. If the clause or supporter that you were editing has changed, or the mailing date of that supporter's list, it says so and leaves your edit out.
+
+## A featured amount
+
+**Featured amount, in dollars** puts one figure on the reply cards, such as the price of a seat at a dinner. It's blank at first, which means that there's none, and is otherwise whole dollars from 1 to 1,000,000. Presets, New supporters and loading a list leave it as it is, and it doesn't become a friendly figure.
+
+It comes last, once the card has been fitted under the limit.
+
+- A card that already has it stays as it is.
+- On a card of three, it takes the place of the nearest amount, or the smaller of two that are equally near. That may be the first, even if the card then opens above anything that they've given.
+- A card of one or two amounts gains it, even with "Just leave it out".
+- **It's left off a card if it would take that supporter past the limit, and off every card if it's under the smallest amount.** Those cards stay as they were.
+- Someone who would get no letter without it still gets none, even if they have room for it.
+
+While it's set, everyone's working ends with a step that says what it did, or why it did nothing. Their outcome, such as "All three fit", is what it would be without it.
 
 ## Your own list
 
@@ -76,8 +95,6 @@ It's also proved that the working of anyone who isn't skipped ends at their amou
 **Only tested:** that the controls change the right thing, where a new gift is listed, that a file comes only at a press of its button and just once, that Download saves the file for the newest campaign and waits for a refused number or date, the words of its headings, a file's size limits and its list of problems, a loaded supporter's name, address and place in the list, that the lower row is the latest, shared names, asking before a list is replaced, saving, two tabs, Undo, the charts' counts, the list's pages, the totals, the working's words and earlier steps, and all that the page draws. Most of those tests use figures that were worked out by hand. Downloads are also compared with a plain model of the rules, for all 240 supporters under each preset, for random campaigns and for random files.
 
 ## What the owner has decided
-
-No question is open.
 
 1. **A tie at most doubles.** With only $25, $50 and $100 listed, the steady appeal asks a $100 giver for $100, $200 and $400. Amounts that the clauses set apart have no ceiling but the limit.
 2. **A card has three amounts whenever three can be found,** unless you choose to leave amounts out. Someone who gave $750 and has $750 of room is asked for $350, $500 and $750. The outcome is still "Trimmed to fit".
