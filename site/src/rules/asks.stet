@@ -1,5 +1,5 @@
-// The last two steps, which no clause can get around. The first makes three amounts distinct and
-// rising, and the second fits them into a supporter's room.
+// The two steps after the clauses, which none of them can get around. The first makes three amounts
+// distinct and rising, and the second fits them into a supporter's room.
 import ./figures { Figures, is_friendly }
 import ./money { Dollars, Usd, whole_dollars }
 

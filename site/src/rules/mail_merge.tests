@@ -63,6 +63,29 @@ test "the random campaigns often have each outcome, and each number of amounts" 
   }
 }
 
+test "the random campaigns often have each thing that a featured amount can do" {
+  var counts = Map<Text, Int>()
+  for seed in 0..200 {
+    chosen = random_campaign(seed)
+    featured = chosen.plan.featured else continue
+    for entry in chosen.entries() {
+      (before, after) = (entry.suggestion.fitted, entry.suggestion.amounts)
+      if before.is_empty() { continue }
+
+      kind = match after.find(featured) {
+        none => if featured < chosen.plan.smallest { "too small" } else { "too large" }
+        some(_) if after == before => "there already"
+        some(_) if after.size > before.size => "added"
+        some(at) => "replaced {at}"
+      }
+
+      counts.get_or_insert(kind, 0) += 1
+    }
+  }
+
+  expect counts.size == 7 and counts.all((_, count) => count >= 10)
+}
+
 test "a loaded list's file ends with each ID and address" {
   expect csv_text(loaded(small_file)) == "\u{feff}{small_download.join("\r\n")}\r\n"
 }

@@ -19,9 +19,10 @@ pub fn expected_lines(chosen: Campaign) -> List<Text> {
     for pledge in person.pledges { room -= pledge.monthly.units * pledge.payments_left }
 
     draft = run_clauses(chosen.plan, person) else continue
-    var cells = final_amounts(chosen.plan, draft, room).map(cents => "{cents / 100}")
-    if cells.is_empty() { continue }
+    card = final_amounts(chosen.plan, draft, room)
+    if card.is_empty() { continue }
 
+    var cells = with_featured(chosen.plan, card, room).map(cents => "{cents / 100}")
     while cells.size < 3 { cells.push("") }
     lines.push("{person.name},{cells.join(",")},{Usd.units(room)},{limit}")
   }
@@ -114,4 +115,14 @@ fn final_amounts(rules: Plan, draft: [Int], room: Int) -> List<Int> {
   }
 
   card.sorted()
+}
+
+fn with_featured(rules: Plan, card: List<Int>, room: Int) -> List<Int> {
+  cents = Int(rules.featured else return card) * 100
+  if card.has(cents) or cents > room or cents < rules.smallest * 100 { return card }
+  if card.size < 3 { return (card + [cents]).sorted() }
+
+  if cents * 2 <= card[0] + card[1] { return [cents, card[1], card[2]] }
+  if cents * 2 <= card[1] + card[2] { return [card[0], cents, card[2]] }
+  [card[0], card[1], cents]
 }

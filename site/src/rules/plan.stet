@@ -14,6 +14,7 @@ pub data Plan {
   smallest: Dollars = 10,
   figures: Figures = usual_figures,
   fallback: Fallback = :friendly,
+  featured: Dollars? = none,
 }
 
 // The order in which clauses usually make sense.

@@ -1,4 +1,4 @@
-// Makes up campaigns that use every kind of clause, group and fallback.
+// Makes up campaigns that use every kind of clause, group and fallback. Half feature an amount.
 import random { Rng }
 import ./asks { Fallback }
 import ./campaign { Campaign }
@@ -14,6 +14,7 @@ const sums: List<Amount> = [0.01, 10, 12.50, 24.99, 25, 25.50, 37.50, 100, 249.9
 const limits: List<Amount> = [24.99, 100, 350, 500.50, 1000, 1500, 1_000_000]
 const margins: List<Usd> = [-0.01, 0, 0.99, 1, 5, 15]
 const dollar_figures: List<Dollars> = [1, 10, 15, 25, 26, 50, 100, 250, 500, 750]
+const featured_amounts: List<Dollars> = [1, 10, 15, 20, 25, 30, 75, 125, 250, 500, 1_000_000]
 const percentages: List<Percent> = [1, 50, 75, 100, 110, 150, 200, 1000]
 
 pub fn one_of<T: Copy + Owned>(edit rng: Rng, choices: [T]) -> T {
@@ -23,7 +24,7 @@ pub fn one_of<T: Copy + Owned>(edit rng: Rng, choices: [T]) -> T {
 pub fn random_campaign(seed: Int) -> Campaign {
   var rng = random.new(seed)
   figure_count = rng.below(dollar_figures.size + 1)
-  chosen = Plan {
+  var chosen = Plan {
     limit: one_of(edit rng, limits),
     clauses: List.filled_by(rng.below(9), id => random_clause(edit rng, id)),
     smallest: one_of(edit rng, dollar_figures[..5]),
@@ -33,6 +34,7 @@ pub fn random_campaign(seed: Int) -> Campaign {
 
   var supporters = List.filled_by(16, id => random_supporter(edit rng, id))
   for edit person in supporters[12..] { leave_little_room(edit rng, edit person, chosen) }
+  if rng.below(2) == 0 { chosen.featured = one_of(edit rng, featured_amounts) }
   Campaign { plan: chosen, supporters }
 }
 

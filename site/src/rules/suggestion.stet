@@ -1,6 +1,7 @@
 // Runs a plan for one supporter. Every amount that the page shows or exports comes from `suggest`.
 import ./asks { Draft, fit, is_fitted, is_rising, is_separated, separate }
 import ./clause { Action, Effect, is_effect, is_member }
+import ./featured { feature, is_featured }
 import ./figures { is_friendly }
 import ./money { Usd }
 import ./plan { Plan }
@@ -12,6 +13,9 @@ pub data Suggestion {
   room: Usd,
   // The amounts before the limit is applied. There are none if the supporter was skipped.
   wanted: List<Int> = [],
+  // The card as it would be with no featured amount.
+  fitted: List<Int> = [],
+  // The card that's sent.
   amounts: List<Int> = [],
 }
 
@@ -85,12 +89,12 @@ pub fn suggest(plan: Plan, supporter: Supporter) -> Suggestion {
   }
 
   // Anyone else gets their own three amounts, unless the largest doesn't fit. Those that do fit
-  // stay.
+  // stay. Only the featured amount can change that afterward.
   claim if not is_skipped(plan, supporter) {
     result.wanted.size == 3
-      and (result.amounts == result.wanted or result.wanted[2] * 100 > cents_left)
+      and (result.fitted == result.wanted or result.wanted[2] * 100 > cents_left)
       and every amount in result.wanted {
-        if amount * 100 <= cents_left { result.amounts.has(amount) }
+        if amount * 100 <= cents_left { result.fitted.has(amount) }
       }
   }
 
@@ -108,9 +112,23 @@ pub fn suggest(plan: Plan, supporter: Supporter) -> Suggestion {
         plan.figures,
       )
       and is_fitted(
-        result.amounts, result.wanted, cents_left, plan.smallest, plan.figures, plan.fallback,
+        result.fitted, result.wanted, cents_left, plan.smallest, plan.figures, plan.fallback,
       )
   }
+
+  // The featured amount comes last. With none, the card is the one that was fitted.
+  claim if plan.featured is some(featured) {
+    is_featured(result.amounts, result.fitted, featured, cents_left, plan.smallest)
+  } else {
+    result.amounts == result.fitted
+  }
+
+  // It never changes who gets a letter, shortens a card or costs one more than one amount, and it
+  // brings no other with it.
+  claim result.amounts.is_empty() == result.fitted.is_empty()
+  claim result.amounts.size >= result.fitted.size
+  claim result.fitted.count(amount => not result.amounts.has(amount)) <= 1
+  claim every amount in result.amounts { result.fitted.has(amount) or amount == plan.featured }
 
   // However high the clauses aim, a card is short only for lack of room, unless amounts are to be
   // left out. A short one holds the smallest amount and each friendly figure above it that fits.
@@ -125,9 +143,9 @@ pub fn suggest(plan: Plan, supporter: Supporter) -> Suggestion {
   }
 
   // Unless a clause raises it, no letter opens above all of a supporter's gifts and the smallest
-  // amount. The 50 cents are for rounding to the dollar.
+  // amount, except at the featured amount. The 50 cents are for rounding to the dollar.
   claim if not is_raised(plan, supporter) and result.amounts.first() is some(first) {
-    is_modest(first * 100 - 50, plan, supporter)
+    is_modest(first * 100 - 50, plan, supporter) or first == plan.featured
   }
 
   // Only the clauses can put an amount at more than double the one before it. They must have left
@@ -139,7 +157,7 @@ pub fn suggest(plan: Plan, supporter: Supporter) -> Suggestion {
   }
 
   // Nor does filling a card ever ask for more than those amounts did.
-  claim every amount in result.amounts {
+  claim every amount in result.fitted {
     any other in result.wanted { amount <= other }
   }
 
@@ -161,14 +179,17 @@ pub fn suggest(plan: Plan, supporter: Supporter) -> Suggestion {
   }
 
   wanted = separate(draft, plan.smallest, plan.figures)
-  amounts = fit(wanted, room, plan.smallest, plan.figures, plan.fallback)
-  Suggestion { effects, room, wanted, amounts }
+  fitted = fit(wanted, room, plan.smallest, plan.figures, plan.fallback)
+  amounts =
+    plan.featured.map(featured => feature(fitted, featured, room, plan.smallest)) else fitted
+  Suggestion { effects, room, wanted, fitted, amounts }
 }
 
+// The featured amount has no part in this.
 pub fn Suggestion.outcome(self) -> Outcome {
   if @wanted.is_empty() { return :skipped }
-  if @amounts.is_empty() { return :no_room }
-  if @amounts == @wanted { :in_full } else { :trimmed }
+  if @fitted.is_empty() { return :no_room }
+  if @fitted == @wanted { :in_full } else { :trimmed }
 }
 
 // This is zero if there's no letter.

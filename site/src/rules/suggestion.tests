@@ -4,6 +4,7 @@ import ./figures { Figures }
 import ./money { Amount }
 import ./people { giver, maya, newcomer }
 import ./presets { Preset }
+import ./random_campaigns { random_campaign }
 
 const usual = Plan {
   limit: 1000,
@@ -27,6 +28,7 @@ test "the clauses run from the top, and the limit comes last" {
     ],
     room: 419.50,
     wanted: [150, 250, 500],
+    fitted: [150, 250, 350],
     amounts: [150, 250, 350],
   }
 }
@@ -97,6 +99,35 @@ test "a tie doubles when the next friendly figure is far off" {
 test "a tie goes to the next friendly figure when that's nearer than double" {
   expect card(Plan {}, 25) == [10, 15, 20]
   expect card(Plan { smallest: 2 }, 25) == [2, 4, 5]
+}
+
+test "the featured amount goes by the room that's left once pledges and refunds are counted" {
+  expect suggest(Plan { ..usual, featured: 419 }, maya()).amounts == [150, 250, 419]
+  expect suggest(Plan { ..usual, featured: 420 }, maya()).amounts == [150, 250, 350]
+}
+
+test "the featured amount isn't a friendly figure, for rounding, ties or filling a card" {
+  expect card(Plan { ..steady, featured: 27 }, 25) == [27, 35, 75]
+  expect card(Plan { featured: 11 }, 25) == [11, 15, 20]
+  expect card(Plan { ..steady, featured: 110 }, 1379.50) == [50, 75, 110]
+}
+
+test "someone with room for the featured amount, but for none of their own, still gets no letter" {
+  expect card(Plan { ..steady, featured: 100 }, 1379.50, :nothing) == []
+}
+
+test "a featured amount changes at most one amount, and no outcome or who gets a letter" (
+  seed: u32,
+) {
+  chosen = random_campaign(seed)
+  for person in chosen.supporters {
+    before = suggest(Plan { ..chosen.plan, featured: none }, person)
+    after = suggest(chosen.plan, person)
+    expect after.fitted == before.amounts and after.outcome() == before.outcome()
+    expect after.amounts.is_empty() == before.amounts.is_empty()
+    expect before.amounts.count(amount => not after.amounts.has(amount)) <= 1
+    expect after.amounts.all(amount => before.amounts.has(amount) or amount == chosen.plan.featured)
+  }
 }
 
 // The proofs say nothing of a call that panics, so this runs any plan at all.

@@ -8,6 +8,9 @@ import ./suggestion { Suggestion }
 pub data Step { title: Text, note: Text = "", amounts: List<Usd> = [], is_idle: Bool = false }
 
 pub fn steps(plan: Plan, suggestion: Suggestion) -> List<Step> {
+  // This holds of anything that `suggest` gives for this plan.
+  require plan.featured is not none or suggestion.amounts == suggestion.fitted
+
   // The working ends at the amounts that are on the reply card.
   claim if suggestion.wanted.size > 0 {
     result.last() is some(last)
@@ -18,18 +21,26 @@ pub fn steps(plan: Plan, suggestion: Suggestion) -> List<Step> {
     Step { title: "Begin at the smallest amount", amounts: List.filled(3, Usd(plan.smallest)) },
   ]
   for at, effect in suggestion.effects { found.push(clause_step(plan.clauses[at], effect)) }
-  if suggestion.outcome() == :skipped { return found }
+  if suggestion.outcome() != :skipped {
+    found.push(Step {
+      title: "Make them distinct and rising, from {dollars_text(plan.smallest)} up",
+      amounts: suggestion.wanted.map(amount => Usd(amount)),
+    })
 
-  found.push(Step {
-    title: "Make them distinct and rising, from {dollars_text(plan.smallest)} up",
-    amounts: suggestion.wanted.map(amount => Usd(amount)),
-  })
+    found.push(Step {
+      title: "Keep within the limit",
+      note: fitting_note(plan, suggestion),
+      amounts: suggestion.fitted.map(amount => Usd(amount)),
+    })
+  }
 
-  found.push(Step {
-    title: "Keep within the limit",
-    note: fitting_note(plan, suggestion),
-    amounts: suggestion.amounts.map(amount => Usd(amount)),
-  })
+  if plan.featured is some(featured) {
+    found.push(Step {
+      title: "Put the featured amount on the card",
+      note: featuring_note(featured, plan, suggestion),
+      amounts: suggestion.amounts.map(amount => Usd(amount)),
+    })
+  }
 
   found
 }
@@ -47,7 +58,7 @@ fn clause_step(clause: Clause, effect: Effect) -> Step {
 
 fn fitting_note(plan: Plan, suggestion: Suggestion) -> Text {
   room = usd_text(suggestion.room)
-  dropped = suggestion.wanted.filter(amount => not suggestion.amounts.has(amount))
+  dropped = suggestion.wanted.filter(amount => not suggestion.fitted.has(amount))
   if dropped.is_empty() { return "All three fit in the {room} that's left." }
 
   loss = if dropped.size == 1 {
@@ -60,7 +71,7 @@ fn fitting_note(plan: Plan, suggestion: Suggestion) -> Text {
     return "Gifts and pledges are already {usd_text(-suggestion.room)} past it. {loss}."
   }
 
-  added = suggestion.amounts.filter(amount => not suggestion.wanted.has(amount))
+  added = suggestion.fitted.filter(amount => not suggestion.wanted.has(amount))
   gain = match added.size {
     0 => ""
     1 => ", so {listed(added)} is offered instead"
@@ -68,7 +79,7 @@ fn fitting_note(plan: Plan, suggestion: Suggestion) -> Text {
   }
 
   note = "{loss} in the {room} that's left{gain}."
-  if suggestion.amounts.size == 3 { note } else { "{note} {why_short(plan, suggestion.room)}" }
+  if suggestion.fitted.size == 3 { note } else { "{note} {why_short(plan, suggestion.room)}" }
 }
 
 fn why_short(plan: Plan, room: Usd) -> Text {
@@ -79,6 +90,26 @@ fn why_short(plan: Plan, room: Usd) -> Text {
 
   if plan.fallback == :nothing { return "You chose to just leave out what doesn't fit." }
   "No other friendly figure fits, from the smallest amount of {smallest} up."
+}
+
+fn featuring_note(featured: Int, plan: Plan, suggestion: Suggestion) -> Text {
+  if suggestion.amounts.is_empty() {
+    return "They get no letter, so there's no card to put it on."
+  }
+
+  dollars = dollars_text(featured)
+  if suggestion.fitted.has(featured) { return "{dollars} is already there." }
+  if suggestion.amounts.has(featured) {
+    replaced = suggestion.fitted.first_where(amount => not suggestion.amounts.has(amount))
+      else return "{dollars} was added."
+    return "{dollars} took the place of {dollars_text(replaced)}."
+  }
+
+  if featured < plan.smallest {
+    return "{dollars} is under the smallest amount, {dollars_text(plan.smallest)}, so it was left off."
+  }
+
+  "{dollars} doesn't fit in the {usd_text(suggestion.room)} that's left, so it was left off."
 }
 
 fn listed(amounts: [Int]) -> Text {

@@ -35,15 +35,47 @@ test "any working names each amount that came or went, and explains just the sho
 ) {
   chosen = random_campaign(seed)
   for entry in chosen.entries() {
-    (wanted, card) = (entry.suggestion.wanted, entry.suggestion.amounts)
+    (wanted, card) = (entry.suggestion.wanted, entry.suggestion.fitted)
     if wanted.is_empty() { continue }
 
-    note = last_note(chosen.plan, entry.suggestion)
+    note = steps(chosen.plan, entry.suggestion)[chosen.plan.clauses.size + 2].note
     words = note.replace(",", "").split(' ').list().map(word => Text(word))
     for amount in wanted + card {
       if wanted.has(amount) != card.has(amount) { expect words.has("${amount}") }
     }
 
     expect note.contains(". ") == (card.size < 3)
+  }
+}
+
+test "the last step says what the featured amount did, or why it did nothing" {
+  steady = Plan { clauses: Preset.steady.clauses(), featured: 250 }
+  short = Plan { ..steady, fallback: :nothing }
+  no_card = "They get no letter, so there's no card to put it on."
+  expect note_for(steady, 100) == "$250 is already there."
+  expect note_for(steady, 200) == "$250 took the place of $200."
+  expect note_for(short, 750) == "$250 was added."
+  expect note_for(steady, 1250.01)
+    == "$250 doesn't fit in the $249.99 that's left, so it was left off."
+  expect note_for(Plan { ..steady, smallest: 251 }, 100)
+    == "$250 is under the smallest amount, $251, so it was left off."
+  expect note_for(short, 1000) == no_card
+  expect last_note(steady, suggest(steady, giver([100], days_ago: 3))) == no_card
+}
+
+test "a featured amount adds one step, which ends at the card, and changes no other" (seed: u32) {
+  chosen = random_campaign(seed)
+  with_one = Plan { ..chosen.plan, featured: chosen.plan.featured else 25 }
+  without = Plan { ..chosen.plan, featured: none }
+  for person in chosen.supporters {
+    (before, after) = (suggest(without, person), suggest(with_one, person))
+    var found = steps(with_one, after)
+    last = found.pop() else panic("there's always a first step")
+    expect found == steps(without, before)
+    expect last.amounts == after.amounts.map(amount => Usd(amount))
+
+    lost = before.amounts.filter(amount => not after.amounts.has(amount))
+    expect last.note.cut_text(" took the place of ").1.map(rest => Text(rest))
+      == lost.first().map(amount => "{dollars_text(amount)}.")
   }
 }
