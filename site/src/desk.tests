@@ -145,6 +145,10 @@ test "a tab that missed a save adds its own change, and erases nothing" {
   expect_added(tab, it => it.plan.smallest = 12)
 
   tab = open_behind(changed_elsewhere())
+  enter(tab, "Featured amount, in dollars", "250")
+  expect_added(tab, it => it.plan.featured = 250)
+
+  tab = open_behind(changed_elsewhere())
   enter(tab, "Days in clause 1", "6")
   expect_added(tab, it => it.plan.clauses[0].audience = :recent(6))
 
@@ -225,6 +229,7 @@ test "a campaign that was saved before lists could be loaded still opens" {
     ]).utf8_lossy(),
   )
   tab.reload()
+  expect tab.value("Featured amount, in dollars") == ""
   tab.click("Download for mail merge")
   expect tab.downloads()[0].text().lines()
     == ["Name,Amount 1,Amount 2,Amount 3,Room left,Limit", "Ada Gill,10,15,20,825.00,900.00"]

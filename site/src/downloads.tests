@@ -101,6 +101,7 @@ test "Enter in the rules, the search or a gift's date gives no file" {
     "Contribution limit", "Days in clause 1", "Dollars in clause 3", "Percent in clause 4",
     "Days in clause 4", "First percent in clause 5", "Second percent in clause 5",
     "Third percent in clause 5", "Smallest amount to ask for, in dollars",
+    "Featured amount, in dollars",
   ]
   expect tab.count(css(".rules input[inputmode]")) == numbers.size
   for field in numbers + ["Find a supporter"] { tab.press_in(field, "enter") }
@@ -123,7 +124,11 @@ test "with no clauses, Enter in the few fields that are left gives no file, and 
   tab = in_chromium(open_tab("/"))
   tab.click("Presets")
   tab.click("Blank page")
-  for field in ["Contribution limit", "Smallest amount to ask for, in dollars"] {
+  for field in [
+    "Contribution limit",
+    "Smallest amount to ask for, in dollars",
+    "Featured amount, in dollars",
+  ] {
     tab.press_in(field, "enter")
     expect files(tab) == [] and tab.is_enabled("Undo") and tab.is_focused(field)
   }

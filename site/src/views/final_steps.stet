@@ -2,6 +2,7 @@
 import icons { Icon }
 import ../desk
 import ../rules/asks { Fallback }
+import ../rules/money { dollars_text }
 
 table fallback_text(fallback: Fallback) -> Str {
   :friendly => "Fill the card with friendly figures"
@@ -33,5 +34,23 @@ pub view FinalSteps() {
         on.change={desk.change(it => it.plan.smallest = value)}
       />
     </label>
+    <label>
+      "Featured amount, in dollars"
+      <input
+        form="mailing"
+        inputmode="numeric"
+        value={desk.plan.featured}
+        on.change={desk.change(it => it.plan.featured = value)}
+      />
+    </label>
+    <p class="hint">
+      "It takes the place of a card's nearest amount, or joins a card of one or two. It's left off "
+      "where it would pass the limit. Leave it blank for none."
+    </p>
+    if desk.plan.featured is some(featured) and featured < desk.plan.smallest {
+      <p class="alert warning" role="status">
+        "{dollars_text(featured)} is under the smallest amount, so it isn't on any card."
+      </p>
+    }
   </section>
 }

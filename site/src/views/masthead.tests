@@ -1,4 +1,4 @@
-import test_tabs { BrowserTab, css, open_tab }
+import test_tabs { BrowserTab, css, open_tab, wait }
 import ../office {
   at_first, enter, mail_merge_lines, open_behind, open_campaign, open_office, small_campaign,
   suggested,
@@ -66,13 +66,16 @@ test "there's no file until every number in the rules has been accepted" {
     "Contribution limit", "Days in clause 1", "First percent in clause 3",
     "Second percent in clause 3", "Third percent in clause 3", "Dollars in clause 5",
     "Days in clause 5", "Percent in clause 6", "Least gift in clause 6",
-    "Smallest amount to ask for, in dollars",
+    "Smallest amount to ask for, in dollars", "Featured amount, in dollars",
   ]
   expect tab.count(css(".rules input[inputmode]")) == fields.size
 
   for files, field in fields {
     accepted = tab.value(field)
     for (typed, key) in [("2,5", ""), ("-5", "enter"), ("", "tab")] {
+      // This one may be blank.
+      if typed == "" and field == "Featured amount, in dollars" { continue }
+
       tab.type(field, typed)
       if key != "" { tab.press(key) }
       tab.click("Download for mail merge")
@@ -83,6 +86,9 @@ test "there's no file until every number in the rules has been accepted" {
     enter(tab, field, accepted)
     expect tab.downloads().size == files
     expect downloaded(tab) == expected_lines(chosen)
+
+    // Only ten downloads may begin in 1.2 seconds.
+    wait(200ms)
   }
 }
 
