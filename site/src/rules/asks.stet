@@ -150,3 +150,21 @@ pub fn fit(
 
   amounts.sorted()
 }
+
+// There's only one way to fit the same amounts into the same room.
+pub proof fn fits_agree(
+  first: [Int],
+  second: [Int],
+  wanted: [Int],
+  cents_left: Int,
+  smallest: Int,
+  figures: Figures,
+  fallback: Fallback,
+) {
+  require is_fitted(first, wanted, cents_left, smallest, figures, fallback)
+  require is_fitted(second, wanted, cents_left, smallest, figures, fallback)
+  claim first == second
+
+  prove every amount in first { second.has(amount) }
+  prove every amount in second { first.has(amount) }
+}

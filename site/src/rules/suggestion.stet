@@ -1,5 +1,5 @@
 // Runs a plan for one supporter. Every amount that the page shows or exports comes from `suggest`.
-import ./asks { Draft, fit, is_fitted, is_rising, is_separated, separate }
+import ./asks { Draft, fit, fits_agree, is_fitted, is_rising, is_separated, separate }
 import ./clause { Action, Effect, is_effect, is_member }
 import ./featured { feature, is_featured }
 import ./figures { is_friendly }
@@ -180,8 +180,12 @@ pub fn suggest(plan: Plan, supporter: Supporter) -> Suggestion {
 
   wanted = separate(draft, plan.smallest, plan.figures)
   fitted = fit(wanted, room, plan.smallest, plan.figures, plan.fallback)
-  amounts =
-    plan.featured.map(featured => feature(fitted, featured, room, plan.smallest)) else fitted
+  amounts = if plan.featured is some(featured) {
+    feature(fitted, featured, room, plan.smallest)
+  } else {
+    fitted
+  }
+
   Suggestion { effects, room, wanted, fitted, amounts }
 }
 
@@ -198,4 +202,42 @@ pub fn Suggestion.highest(self) -> Usd { Usd(@amounts.last() else 0) }
 // Whether the clause at this place in the plan was applied to the supporter.
 pub fn Suggestion.used_clause(self, place: Int) -> Bool {
   @effects.get(place) is some(:amounts(_) | :skipped)
+}
+
+// The clauses can be followed in only one way, whatever is featured.
+proof fn effects_agree(
+  first: [Effect],
+  second: [Effect],
+  plan: Plan,
+  supporter: Supporter,
+  count: Int,
+) {
+  spec blank = Plan { ..plan, featured: none }
+
+  require follows_clauses(first, plan, supporter) and follows_clauses(second, blank, supporter)
+  require 0 <= count <= first.size and count <= second.size
+
+  claim first[..count] == second[..count]
+  claim draft_after(first[..count], plan) == draft_after(second[..count], blank)
+
+  if count > 0 {
+    effects_agree(first, second, plan, supporter, count - 1)
+    prove first[count - 1] == second[count - 1]
+  }
+}
+
+// The card before the featured amount, and so the outcome, is just what a blank field would give.
+pub proof fn featuring_comes_last(plan: Plan, supporter: Supporter) {
+  spec given = suggest(plan, supporter)
+  spec blank = suggest(Plan { ..plan, featured: none }, supporter)
+  claim given.fitted == blank.amounts and given.outcome() == blank.outcome()
+
+  if not is_skipped(plan, supporter) {
+    effects_agree(given.effects, blank.effects, plan, supporter, plan.clauses.size)
+    prove given.wanted == blank.wanted
+    fits_agree(
+      given.fitted, blank.fitted, given.wanted, given.room.units, plan.smallest, plan.figures,
+      plan.fallback,
+    )
+  }
 }
