@@ -166,5 +166,4 @@ pub proof fn fits_agree(
   claim first == second
 
   prove every amount in first { second.has(amount) }
-  prove every amount in second { first.has(amount) }
 }

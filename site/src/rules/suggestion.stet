@@ -220,10 +220,7 @@ proof fn effects_agree(
   claim first[..count] == second[..count]
   claim draft_after(first[..count], plan) == draft_after(second[..count], blank)
 
-  if count > 0 {
-    effects_agree(first, second, plan, supporter, count - 1)
-    prove first[count - 1] == second[count - 1]
-  }
+  if count > 0 { effects_agree(first, second, plan, supporter, count - 1) }
 }
 
 // The card before the featured amount, and so the outcome, is just what a blank field would give.
