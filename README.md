@@ -59,17 +59,19 @@ While it's set, everyone's working ends with a step that says what it did, or wh
 
 ## The rules that it keeps
 
-These are **proved** of `suggest`, in site/src/rules/suggestion.stet, for every supporter, limit and list of clauses.
+These are **proved** of `suggest`, in site/src/rules/suggestion.stet, for every supporter, limit, list of clauses and featured amount.
 
 - A supporter's gifts, less their refunds, plus their pledge payments to come, plus any one suggested amount, is never more than the limit.
 - There are at most three amounts. They're distinct and rising, and none is under the smallest amount that you set.
 - Anyone who isn't skipped has three amounts before the limit is applied. They're what the clauses leave, run from the top, taken to the nearest dollar and put in order. The first is lifted to the smallest amount if it's under that, and one that isn't above the one before moves to the first friendly figure that is, or to double the one before, whichever is less.
 - So breaking a tie never more than doubles the amount before it. Amounts that the clauses set apart stay, however far apart they are.
-- If all three fit, they're the card. Otherwise each one that fits is kept, and with "Just leave it out" nothing is added.
+- Before any featured amount, if all three fit, they're the card. Otherwise each one that fits is kept, and with "Just leave it out" nothing is added.
 - Under the other two choices the card is filled, largest first, until it has three amounts or there's nothing left to add. What's added is all the room in whole dollars, if you chose that, and then friendly figures that fit and aren't on the card. For this alone, the smallest amount counts as a friendly figure.
 - So however high the clauses aim, a card is short only for lack of room. Unless you chose to leave amounts out, someone who isn't skipped has fewer than three only when their card holds every friendly figure that fits, from the smallest amount up, and the smallest amount itself if it fits.
-- A letter's first amount is never above both the smallest amount and the supporter's largest gift, to the nearest dollar, unless a clause for them starts at a set amount, scales that amount past 100%, or rounds up or to the nearest.
+- A letter's first amount is never above both the smallest amount and the supporter's largest gift, to the nearest dollar, unless it's the featured amount, or a clause for them starts at a set amount, scales that amount past 100%, or rounds up or to the nearest.
 - A skip holds wherever it stands in the list. If recent givers are skipped, nobody with a gift in those days is asked, unless it was refunded in full.
+- A featured amount is on every letter's card, unless it's more than that supporter's room or under the smallest amount, and then the card is unchanged. On a card of three that lacks it, it replaces the nearest amount, or the smaller of two, and a shorter card gains it.
+- It adds or replaces at most one amount of the card that a blank field gives, and never changes an outcome or who gets a letter. With the field blank, the card is just the one that the rules above give.
 
 What each clause does is **proved** too: who's in each group, which gift is the latest, largest or typical, each scaled amount to the cent, and which friendly figure each rounding picks. The claims follow "Where the brief was silent", below.
 
@@ -84,19 +86,19 @@ Splitting the file into rows and cells, matching its headings, and reading a sum
 
 The text of the mail-merge file is **proved**, for every campaign, to read back as CSV with its headings and then one row for each letter, in order. A row has that supporter's name, just their amounts, their room and the limit, and for a loaded list their ID and address. None of its amounts takes them past the limit. A name, an ID or an address may have a ' added, so that a spreadsheet won't run it. That one such as =1+1 gets it, and that an ID such as 007 doesn't, is only tested.
 
-It's also proved that the working of anyone who isn't skipped ends at their amounts, that each amount is in exactly one of the chart's ranges, that an added gift takes its full room, and that a refund is accepted exactly when it's from nothing up to its whole gift.
+It's also proved that the working of anyone who isn't skipped ends at their amounts, featured or not, that each amount is in exactly one of the chart's ranges, that an added gift takes its full room, and that a refund is accepted exactly when it's from nothing up to its whole gift.
 
 **Where the proofs stop.** They cover calls that return. `suggest` is proved not to panic unless the sum of someone's gifts and pledges overflows, and elsewhere that's only tested. They rely on the claims of Stet's own libraries, such as its CSV writer. They're about the source in site/src/rules, and not the views or the JavaScript that's made from it.
 
 **Checked by the compiler:** that only the masthead and the guide to a list's file have code that downloads.
 
-**Checked at run time:** the range of each number, and that a refund is within its gift, as it's typed or loaded.
+**Checked at run time:** the range of each number, and that a refund is within its gift, as it's typed or loaded. Also that a working with no featured step is for a card with no featured amount.
 
-**Only tested:** that the controls change the right thing, where a new gift is listed, that a file comes only at a press of its button and just once, that Download saves the file for the newest campaign and waits for a refused number or date, the words of its headings, a file's size limits and its list of problems, a loaded supporter's name, address and place in the list, that the lower row is the latest, shared names, asking before a list is replaced, saving, two tabs, Undo, the charts' counts, the list's pages, the totals, the working's words and earlier steps, and all that the page draws. Most of those tests use figures that were worked out by hand. Downloads are also compared with a plain model of the rules, for all 240 supporters under each preset, for random campaigns and for random files.
+**Only tested:** that the controls change the right thing, that presets and New supporters keep the featured amount, where a new gift is listed, that a file comes only at a press of its button and just once, that Download saves the file for the newest campaign and waits for a refused number or date, the words of its headings, a file's size limits and its list of problems, a loaded supporter's name, address and place in the list, that the lower row is the latest, shared names, asking before a list is replaced, saving, two tabs, Undo, the charts' counts, the list's pages, the totals, the working's words and earlier steps, that it has a featured step just when there's a featured amount, and all that the page draws. Most of those tests use figures that were worked out by hand. Downloads are also compared with a plain model of the rules, for all 240 supporters under each preset, for random campaigns and for random files.
 
 ## What the owner has decided
 
-1. **A tie at most doubles.** With only $25, $50 and $100 listed, the steady appeal asks a $100 giver for $100, $200 and $400. Amounts that the clauses set apart have no ceiling but the limit.
+1. **A tie at most doubles.** With only $25, $50 and $100 listed, the steady appeal asks a $100 giver for $100, $200 and $400. Amounts that the clauses set apart have no ceiling but the limit, and nor does a featured amount.
 2. **A card has three amounts whenever three can be found,** unless you choose to leave amounts out. Someone who gave $750 and has $750 of room is asked for $350, $500 and $750. The outcome is still "Trimmed to fit".
 3. **The smallest amount counts as a friendly figure for filling a card,** but not for rounding or ties. If it's $110, a large giver with $120 of room is asked for $110.
 4. **A gift that was refunded in full doesn't make a recent giver.** Someone with no other gift is treated as yet to give, even if it was yesterday and recent givers are skipped.
@@ -130,6 +132,6 @@ For a loaded list:
 
 ## The code
 
-site/src/rules has the rules, with no vars or views. A file goes through list_file.stet, list_row.stet and roster.stet there. Every gift is kept as its age in days at the mailing, which is negative for a later one, so the clauses treat loaded and made-up gifts alike, and moving the mailing changes every age. site/src/desk.stet has the state, and site/src/views draws it. The page tests share the six supporters in site/src/office.tests. site/src/downloads.tests presses Enter in every field, and runs in Chromium, which sends a form at some keys where the simulated browser doesn't. The plain model is site/src/rules/model.tests, with random_lists.tests for files. It and each `spec fn` repeat the rules on purpose, so don't merge them with the code.
+site/src/rules has the rules, with no vars or views. A file goes through list_file.stet, list_row.stet and roster.stet there. Every gift is kept as its age in days at the mailing, which is negative for a later one, so the clauses treat loaded and made-up gifts alike, and moving the mailing changes every age. A `Suggestion` keeps the card from before the featured amount as `fitted`, which the outcome goes by, and the one that's sent as `amounts`. site/src/desk.stet has the state, and site/src/views draws it. The page tests share the six supporters in site/src/office.tests. site/src/downloads.tests presses Enter in every field, and runs in Chromium, which sends a form at some keys where the simulated browser doesn't. The plain model is site/src/rules/model.tests, with random_lists.tests for files. It and each `spec fn` repeat the rules on purpose, so don't merge them with the code.
 
 The page uses Stet's look, data_table, sortable, undo, icons, dialog, menus, tabs, toasts, tooltips, shortcuts, combobox and uploads' file button. It has no upload queue, since nothing is sent. It leaves out extra/panes, since the clauses need one width and the two columns merge on a narrow screen. The ledger and the gifts in a supporter's sheet are a sum and a few rows of fields, with nothing to sort or filter, so they're plain lists and not data tables. So are a file's problems and shared names, which are sentences to read in order. This copy of Stet has no part for charts, so those are HTML and CSS.
