@@ -59,42 +59,55 @@ While it's set, everyone's working ends with a step that says what it did, or wh
 
 ## The rules that it keeps
 
-These are **proved** of `suggest`, in site/src/rules/suggestion.stet, for every supporter, limit, list of clauses and featured amount.
+A rule that's **proved** holds for every supporter, limit, list of clauses and featured amount. The proofs start from the rules and gifts that the page holds. That those are the ones you typed or loaded is only tested.
 
-- A supporter's gifts, less their refunds, plus their pledge payments to come, plus any one suggested amount, is never more than the limit.
+**Proved of every card** (`suggest`, in site/src/rules/suggestion.stet):
+
+- No suggested amount takes a supporter past the limit, on top of their gifts, less refunds, and their pledge payments to come.
 - There are at most three amounts. They're distinct and rising, and none is under the smallest amount that you set.
-- Anyone who isn't skipped has three amounts before the limit is applied. They're what the clauses leave, run from the top, taken to the nearest dollar and put in order. The first is lifted to the smallest amount if it's under that, and one that isn't above the one before moves to the first friendly figure that is, or to double the one before, whichever is less.
-- So breaking a tie never more than doubles the amount before it. Amounts that the clauses set apart stay, however far apart they are.
-- Before any featured amount, if all three fit, they're the card. Otherwise each one that fits is kept, and with "Just leave it out" nothing is added.
-- Under the other two choices the card is filled, largest first, until it has three amounts or there's nothing left to add. What's added is all the room in whole dollars, if you chose that, and then friendly figures that fit and aren't on the card. For this alone, the smallest amount counts as a friendly figure.
-- So however high the clauses aim, a card is short only for lack of room. Unless you chose to leave amounts out, someone who isn't skipped has fewer than three only when their card holds every friendly figure that fits, from the smallest amount up, and the smallest amount itself if it fits.
-- A letter's first amount is never above both the smallest amount and the supporter's largest gift, to the nearest dollar, unless it's the featured amount, or a clause for them starts at a set amount, scales that amount past 100%, or rounds up or to the nearest.
-- A skip holds wherever it stands in the list. If recent givers are skipped, nobody with a gift in those days is asked, unless it was refunded in full.
-- A featured amount is on every letter's card, unless it's more than that supporter's room or under the smallest amount, and then the card is unchanged. On a card of three that lacks it, it replaces the nearest amount, or the smaller of two, and a shorter card gains it.
-- It adds or replaces at most one amount of the card that a blank field gives, and never changes an outcome or who gets a letter. With the field blank, the card is just the one that the rules above give.
+- A skip holds wherever it stands among the clauses. If recent givers are skipped, nobody with a gift in those days is asked, unless it was refunded in full.
+- A card is short only for lack of room, unless you chose "Just leave it out". A short card already holds the smallest amount and each friendly figure above it, as far as they fit.
+- The first amount is at most the supporter's largest gift, to the nearest dollar, or the smallest amount if that's more. Only the featured amount can lift it higher, or a clause that starts at a set amount, scales or spreads it past 100%, or rounds up or to the nearest.
 
-What each clause does is **proved** too: who's in each group, which gift is the latest, largest or typical, each scaled amount to the cent, and which friendly figure each rounding picks. The claims follow "Where the brief was silent", below.
+**Proved of how a card is made,** for anyone who isn't skipped:
 
-These are **proved** of a loaded list, once its file has been split into cells.
+1. **The clauses** run from the top. Each does what "Where the brief was silent" says below: who's in its group, which gift it starts from, and what scaling and rounding give.
+2. **The three amounts are put in order,** to the nearest dollar, and the first is lifted to the smallest amount if it's under that. One that isn't above the one before moves to the next friendly figure above that one, or to double that one, whichever is less. The others stay, however far apart they are.
+3. **Those that fit the supporter's room are kept,** and the rest come out.
+4. **A short card is filled,** unless you chose "Just leave it out". It gains all the room in whole dollars, if you chose that, and then the largest friendly figures that fit, until it has three amounts or none is left. For this alone, the smallest amount counts as a friendly figure.
+5. **Any featured amount goes on the card,** unless it's more than the supporter's room or under the smallest amount. On a card of three that lacks it, it replaces the nearest amount, or the smaller of two that are equally near. A shorter card gains it. It changes nothing else: no other amount, no outcome, and not who gets a letter.
 
-- Unless the file is refused, it has the four headings that it needs, none of the eight is repeated, and each row below them that isn't empty is read once. A row has no gift, or no pledge, only if all the cells for one are blank.
-- There's one supporter for each ID. They have each gift, refund and pledge of the rows with that ID exactly once, and no other. So no suggested amount takes an ID past the limit, on top of all that the file has for it.
+**Proved of a list that's loaded:**
+
+- Each row is read once. It has no gift, or no pledge, only if all the cells for one are blank.
+- There's one supporter for each ID, who has each gift, refund and pledge of that ID's rows exactly once, and no other. So no suggested amount takes an ID past the limit.
 - Neither the order of the rows nor the mailing date changes anyone's room. Moving the mailing keeps each gift's date, amount and refund, and each pledge.
 - A load keeps your rules, and the mailing date if there is one.
 
-Splitting the file into rows and cells, matching its headings, and reading a sum or a date from its text are only tested. So is that a good file is accepted, and that a refused one changes nothing on the page.
+**That covers only the columns with the eight headings above.** Pledges under other headings, such as "Monthly pledge" and "Payments remaining", are ignored with no warning, so check the page's totals against your books. Reading the file is only tested: splitting it into rows and cells, finding its headings, and reading each sum and date. The check that refuses a missing or repeated heading is proved, and that a load runs it is tested.
 
-The text of the mail-merge file is **proved**, for every campaign, to read back as CSV with its headings and then one row for each letter, in order. A row has that supporter's name, just their amounts, their room and the limit, and for a loaded list their ID and address. None of its amounts takes them past the limit. A name, an ID or an address may have a ' added, so that a spreadsheet won't run it. That one such as =1+1 gets it, and that an ID such as 007 doesn't, is only tested.
+**Proved of the download's text:**
 
-It's also proved that the working of anyone who isn't skipped ends at their amounts, featured or not, that each amount is in exactly one of the chart's ranges, that an added gift takes its full room, and that a refund is accepted exactly when it's from nothing up to its whole gift.
+- It's CSV, with its headings and then one row for each letter, in order.
+- A row has that supporter's name, just their amounts, their room and the limit, and for a loaded list their ID and address. None of its amounts takes them past the limit.
+- A name, an ID or an address is unchanged, except that it may gain a ' to stop a spreadsheet from running it. Which ones do is only tested: =1+1 does, and 007 doesn't. A few harmless ones do too, such as '007.
 
-**Where the proofs stop.** They cover calls that return. `suggest` is proved not to panic unless the sum of someone's gifts and pledges overflows, and elsewhere that's only tested. They rely on the claims of Stet's own libraries, such as its CSV writer. They're about the source in site/src/rules, and not the views or the JavaScript that's made from it.
+**Also proved:** the working of anyone who isn't skipped ends at the amounts on their card. Each amount is in exactly one of the chart's ranges. A gift that you add counts in full toward the limit. A refund is accepted exactly when it's from nothing up to its whole gift.
 
-**Checked by the compiler:** that only the masthead and the guide to a list's file have code that downloads.
+**Where the proofs stop.** They're about the source in site/src/rules, and not the page's controls or the JavaScript that the browser runs. They rely on the claims of Stet's own libraries, such as its CSV writer. They say that an answer is right, and not that there always is one. Working out a card is proved not to crash, unless someone's gifts and pledges are too large to add up, and elsewhere that's only tested.
 
-**Checked at run time:** the range of each number, and that a refund is within its gift, as it's typed or loaded. Also that a working with no featured step is for a card with no featured amount.
+**Checked by the compiler:** only two parts of the page have code that downloads: the bar at its top, and the guide to a list's file.
 
-**Only tested:** that the controls change the right thing, that presets and New supporters keep the featured amount, where a new gift is listed, that a file comes only at a press of its button and just once, that Download saves the file for the newest campaign and waits for a refused number or date, the words of its headings, a file's size limits and its list of problems, a loaded supporter's name, address and place in the list, that the lower row is the latest, shared names, asking before a list is replaced, saving, two tabs, Undo, the charts' counts, the list's pages, the totals, the working's words and earlier steps, that it has a featured step just when there's a featured amount, and all that the page draws. Most of those tests use figures that were worked out by hand. Downloads are also compared with a plain model of the rules, for all 240 supporters under each preset, for random campaigns and for random files.
+**Checked as it runs:** each number is in its range, and each refund is within its gift, as it's typed or loaded. A working with no step for a featured amount is for a card that has none.
+
+**Only tested:**
+
+- The controls: that each changes the right thing, saving, two tabs, Undo, where a new gift is listed, and that presets and New supporters keep the featured amount.
+- Loading: that a good file is accepted and a refused one changes nothing, its size limits and list of problems, each supporter's name, address and place in the list, that the lower row is the latest, shared names, and asking before a list is replaced.
+- Downloading: that a file comes once for each press and never otherwise, follows your newest changes, waits for a refused number or date, and has the right words as headings.
+- All that the page shows, such as the charts' counts, the list's pages, the totals, and the working's words and which steps it has.
+
+Most of those tests use figures that were worked out by hand. Downloads are also compared with a plain model of the rules, for all 240 supporters under each preset, for random campaigns and for random files. REVIEWS.md lists what a review found that the tests missed.
 
 ## What the owner has decided
 
