@@ -4,7 +4,7 @@ import clock { FakeClock }
 import random
 import test_tabs { BrowserTab, css, open_tab, wait }
 import time { Date }
-import ./office { enter, february_first, load, open_campaign, small_campaign, suggested }
+import ./office { enter, february_first, in_chromium, load, open_campaign, small_campaign, suggested }
 import ./rules/campaign
 import ./rules/clause { Clause }
 import ./rules/model { expected_lines }
@@ -19,12 +19,6 @@ const two_supporters = "ID,Name,Date,Amount\nC3,Cy Dole,2027-01-18,40\nD4,Dee Pa
 const headings = "Name,Amount 1,Amount 2,Amount 3,Room left,Limit,ID,Address"
 const cy_letter = "Cy Dole,35,50,100,1460.00,1500.00,C3,"
 const dee_letter = "Dee Park,25,35,75,1500.00,1500.00,D4,"
-
-// Asking for a size is what moves a test to Chromium.
-fn in_chromium(tab: BrowserTab) -> BrowserTab {
-  _ = tab.bounding_box(css("html"))
-  tab
-}
 
 fn open_two_supporters() -> BrowserTab {
   tab = in_chromium(open_tab("/"))

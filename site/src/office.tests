@@ -48,6 +48,12 @@ pub fn open_behind(newer: Campaign) -> BrowserTab {
   tab
 }
 
+// Asking for a size is what moves a test to Chromium.
+pub fn in_chromium(tab: BrowserTab) -> BrowserTab {
+  _ = tab.bounding_box(css("html"))
+  tab
+}
+
 pub fn enter(tab: BrowserTab, field: Str, text: Str) {
   tab.type(field, text)
   tab.press("enter")
