@@ -1,8 +1,10 @@
 // The keys for Undo and Redo. These run in Chromium, which has an undo of its own for typing, and
 // keeps one history for all the fields on a page.
 import clock { FakeClock }
+import random { Rng }
 import test_tabs { BrowserTab, css, open_tab, wait }
 import ../office { enter, february_first, in_chromium, load, mail_merge_lines, suggested }
+import ../rules/random_campaigns { one_of }
 
 with Clock = FakeClock { ms: february_first }, test_tabs
 
@@ -75,4 +77,115 @@ test "amid typing, Ctrl+Z goes back to the number that was entered, and no furth
   for _ in 0..3 { tab.press("ctrl+z") }
   expect tab.value(limit) == "500"
   expect mail_merge_lines(tab)[1..] == [letter_under_500]
+}
+
+const numbers: List<Text> = [
+  limit,
+  featured,
+  "Smallest amount to ask for, in dollars",
+  "Days in clause 1",
+  "First percent in clause 5",
+]
+
+const search_boxes: List<Text> = ["Find a supporter", "Follow someone else"]
+const keys: List<Text> = ["ctrl+z", "ctrl+z", "ctrl+shift+z"]
+
+// What's saved, and the text of each of the rules' fields.
+data State { saved: Text?, texts: List<Text> }
+
+fn state(tab: BrowserTab, except: Str = "") -> State {
+  fields = (numbers + ["Mailing date"]).filter(field => field != except)
+  State {
+    saved: tab.stored(:local, "campaign"),
+    texts: fields.map(field => tab.value(field).replace(".00", "")),
+  }
+}
+
+// Makes a change that no earlier step has, and leaves the focus wherever that does.
+fn make_change(tab: BrowserTab, edit rng: Rng, step: Int) {
+  match rng.below(4) {
+    0 => tab.click(css(".chip:first-of-type .chip-remove"))
+    1 => enter(tab, "Add a friendly figure", "{601 + step}")
+    2 => enter(tab, "Mailing date", "{2030 + step}-03-04")
+    else => {
+      tab.type(one_of(edit rng, numbers), "{101 + step}")
+      tab.press(if rng.below(2) == 0 { "enter" } else { "tab" })
+    }
+  }
+}
+
+// Expects that the keys change nothing but the text of the field that has the focus.
+fn expect_keys_stay_in(tab: BrowserTab, edit rng: Rng, field: Str) {
+  before = state(tab, except: field)
+  for _ in 0..5 {
+    tab.press(one_of(edit rng, keys + ["ctrl+y"]))
+    expect state(tab, except: field) == before and tab.is_focused(field)
+  }
+}
+
+test "among random entries, the keys step through the page's changes, or stay in their field" {
+  set_time_limit(240s)
+  tab = open_eve()
+  var rng = random.new(1), states = [state(tab)] + List<State>(), at = 0
+  for step in 0..36 {
+    match step % 3 {
+      0 => {
+        make_change(tab, edit rng, step)
+        at += 1
+        states = states[..at] + [state(tab)]
+        for _ in 0..rng.below(5) {
+          key = one_of(edit rng, keys)
+          if key == "ctrl+z" and at == 0 { break }
+          tab.press(key)
+          at = if key == "ctrl+z" { at - 1 } else { min(at + 1, states.size - 1) }
+          expect state(tab) == states[at]
+        }
+      }
+      1 => {
+        box = one_of(edit rng, search_boxes)
+        if rng.below(3) == 0 { tab.focus(box) } else { tab.type(box, "e") }
+        expect_keys_stay_in(tab, edit rng, box)
+        tab.press("escape")
+      }
+      else => {
+        field = one_of(edit rng, numbers)
+        tab.type(field, one_of(edit rng, ["77", "$77"] + List<Text>()))
+        expect_keys_stay_in(tab, edit rng, field)
+
+        // Undoing all of the typing leaves nothing to enter.
+        for _ in 0..4 { tab.press("ctrl+z") }
+      }
+    }
+
+    // Where the page has no use for a key, the browser mustn't find one.
+    tab.press_in("Presets", "ctrl+y")
+    expect state(tab) == states[at]
+  }
+}
+
+test "in a sheet, the keys take back what was added, but leave it alone amid typing" {
+  set_time_limit(120s)
+  tab = open_eve()
+  enter(tab, limit, "500")
+  tab.click("Eve Long")
+  tab.click("Gifts and pledges")
+  for field in ["Refund of gift 1", "Gift in dollars", "Dollars a month"] {
+    before = state(tab)
+    enter(tab, field, "5")
+    after = state(tab)
+    tab.press("ctrl+z")
+    expect after != before and state(tab) == before
+    tab.press("ctrl+shift+z")
+    expect state(tab) == after
+  }
+
+  // Typing is still unfinished when it's come back to, even after another change.
+  for (field, typed) in [("Gift in dollars", "9"), ("Dollars a month", "9"), ("Payments", "99")] {
+    tab.type(field, typed)
+    enter(tab, "Refund of gift 1", "1.{field.size}")
+    tab.focus(field)
+    before = state(tab)
+    for _ in 0..3 { tab.press("ctrl+z") }
+    expect state(tab) == before and tab.is_focused(field)
+  }
 }
