@@ -3,6 +3,7 @@ import widgets/toasts
 import widgets/tooltips
 import ./desk
 import ./rules/spread { Band }
+import ./typing
 import ./views/charts { Charts }
 import ./views/clause_list { ClauseList }
 import ./views/final_steps { FinalSteps }
@@ -23,7 +24,7 @@ view Page() {
   // The range that was picked in the chart, to which the table is narrowed.
   var band: Band? = none
 
-  <div class="desk" on.keydown={run_shortcut(event)}>
+  <div class="desk" on.mount={typing.watch_fields()} on.keydown={run_shortcut(event)}>
     <Masthead/>
     <main>
       <div class="rules">

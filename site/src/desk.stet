@@ -7,6 +7,7 @@ import ./rules/campaign { Campaign, Entry }
 import ./rules/clause { Clause }
 import ./rules/spread
 import ./rules/supporter { Supporter }
+import ./typing
 
 var history = undo.History<Campaign>.new(max_steps: 100)
 
@@ -30,6 +31,7 @@ pub fn newest() -> Campaign {
 }
 
 pub fn change(make_change: pure fn(edit Campaign)) {
+  typing.finish()
   before = newest()
   @saved.change(make_change)
   if @saved.value != before { @history.record(before) }

@@ -4,7 +4,9 @@ import clock { FakeClock }
 import random
 import test_tabs { BrowserTab, css, open_tab, wait }
 import time { Date }
-import ./office { enter, february_first, in_chromium, load, open_campaign, small_campaign, suggested }
+import ./office {
+  enter, february_first, in_chromium, load, open_campaign, small_campaign, suggested,
+}
 import ./rules/campaign
 import ./rules/clause { Clause }
 import ./rules/model { expected_lines }

@@ -34,6 +34,7 @@ pub view FollowPicker(entry: Entry) {
     <Combobox
       aria-label="Follow someone else"
       placeholder="Someone else…"
+      data-own-undo=""
       mode={:auto_highlight}
       text={@typed}
       options={@matches}

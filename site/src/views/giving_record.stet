@@ -127,7 +127,10 @@ view GiftForm(person: Supporter) {
   }
 
   <form on.submit={add()}>
-    <label>"Gift in dollars" <input inputmode="decimal" value={edit @amount}/></label>
+    <label>
+      "Gift in dollars"
+      <input inputmode="decimal" data-own-undo={@amount.map(_ => "")} value={edit @amount}/>
+    </label>
     if desk.mailing_date is none {
       <label>"Days ago" <input inputmode="numeric" value={edit @days_ago}/></label>
     } else {
@@ -150,7 +153,10 @@ view PledgeForm(person: Supporter) {
   }
 
   <form on.submit={add()}>
-    <label>"Dollars a month" <input inputmode="decimal" value={edit @monthly}/></label>
+    <label>
+      "Dollars a month"
+      <input inputmode="decimal" data-own-undo={@monthly.map(_ => "")} value={edit @monthly}/>
+    </label>
     <label>"Payments" <input inputmode="numeric" value={edit @payments_left}/></label>
     <button disabled={@monthly is none or @payments_left is none}>"Add pledge"</button>
   </form>

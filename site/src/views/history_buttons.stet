@@ -1,6 +1,7 @@
 import icons { Icon }
 import widgets/shortcuts { Command }
 import ../desk
+import ../typing
 
 type Shortcut = undo | redo
 
@@ -13,7 +14,9 @@ var listener = shortcuts.Listener()
 
 // A key never leaves a dialog, so each dialog calls this, as well as the page.
 pub fn run_shortcut(key: KeyEvent) {
-  shortcut = @listener.press(key, commands) else return
+  // The listener leaves these keys to any text field, even one that has nothing to undo.
+  in_text_field = key.in_text_field and typing.has_keys()
+  shortcut = @listener.press(KeyEvent { ..key, in_text_field }, commands) else return
   match shortcut {
     :undo => desk.step_back()
     :redo => desk.step_forward()
