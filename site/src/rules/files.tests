@@ -32,3 +32,9 @@ pub const small_download: List<Text> = [
   "Dee Park,25,35,75,1500.00,1500.00,D4,",
   "Ana Ruiz,200,350,500,1300.00,1500.00,E5,",
 ]
+
+// Al has no room under $1,500, but his pledge is under headings that the page doesn't know.
+pub const misheaded_file = """
+  ID,Name,Date,Amount,Monthly pledge,Payments remaining
+  A1,Al Bo,2026-12-01,500,100,10
+  """

@@ -5,7 +5,7 @@ import ../office {
   at_first, enter, mail_merge_lines, february_first, load, open_behind, open_list, open_office,
   small_campaign, suggested,
 }
-import ../rules/files { long_file, small_download, small_file, spoiled_file }
+import ../rules/files { long_file, misheaded_file, small_download, small_file, spoiled_file }
 import ../rules/random_lists { expected_letters, random_date, random_file, random_records }
 import ../rules/roster { loaded }
 
@@ -132,6 +132,43 @@ test "a rule that another tab changes while the question is open is kept" {
   for tab in [first, second] {
     expect mail_merge_lines(tab)[1..] == ["Flo Marsh,50,75,100,100.00,150.00,F6,"]
   }
+}
+
+fn ignored(tab: BrowserTab) -> List<Text> { tab.texts(css(".ignored li")) }
+
+test "ignored columns are named with the list, after a reload and after Undo" {
+  set_time_limit(120s)
+  tab = open_tab("/")
+  load(tab, misheaded_file)
+  for _ in 0..2 {
+    expect ignored(tab) == ["“Monthly pledge”", "“Payments remaining”"]
+    expect tab.is_visible("These columns were ignored. Nothing in them counts toward the limit.")
+    expect suggested(tab) == ["$500 $750 $1,000"]
+    tab.reload()
+  }
+
+  load(tab, misheaded_file.replace("Monthly pledge", "Monthly").replace("remaining", "left"))
+  tab.click("Replace my list")
+  expect tab.count(css(".ignored")) == 0 and books(tab).ends_with("Pledged $1,000")
+  expect suggested(tab) == ["No letter"]
+  tab.click("Undo")
+  expect ignored(tab) == ["“Monthly pledge”", "“Payments remaining”"]
+  expect suggested(tab) == ["$500 $750 $1,000"]
+}
+
+test "a column with no heading is named if it holds anything, for as long as its list lasts" {
+  tab = open_tab("/")
+  load(tab, "ID,Name,,Date,Amount,Notes,\nA1,Al Bo,x,2026-12-01,500,,")
+  expect ignored(tab) == ["column 3", "“Notes”"]
+  load(tab, misheaded_file.replace("500", "lots"))
+  expect listed(tab).size == 1 and ignored(tab) == ["column 3", "“Notes”"]
+  load(tab, misheaded_file)
+  tab.click("Keep my list")
+  enter(tab, "Mailing date", "2027-02-02")
+  expect ignored(tab) == ["column 3", "“Notes”"]
+  tab.click("New supporters")
+  tab.click("Replace my list")
+  expect tab.count(css(".ignored")) == 0
 }
 
 test "the page says that the list couldn't be saved, for as long as it isn't" {
