@@ -2,7 +2,7 @@
 import json { Json }
 import time
 import ./day { Day }
-import ./list_row { Row }
+import ./list_file { Contents, IgnoredColumn }
 import ./made_up
 import ./plan { Plan }
 import ./presets { Preset }
@@ -12,7 +12,13 @@ import ./supporter { Gift, Supporter, cents_counted }
 
 // There's a mailing date just when the supporters are from a loaded list. Their gifts are dated in
 // days before it, so only `move_mailing` may change it and keep them.
-pub data Campaign { plan: Plan, supporters: List<Supporter>, mailing_date: Day? = none }
+pub data Campaign {
+  plan: Plan,
+  supporters: List<Supporter>,
+  mailing_date: Day? = none,
+  ignored_columns: List<IgnoredColumn> = [],
+}
+
 pub Campaign is Json
 
 // A supporter, with what the plan suggests for them.
@@ -31,21 +37,22 @@ pub fn Campaign.entries(self) -> List<Entry> {
   @supporters.map(person => Entry { supporter: person, suggestion: suggest(@plan, person) })
 }
 
-// Replaces the supporters with those of a file that `list_file.read_rows` has accepted.
-pub fn Campaign.load(edit self, rows: [Row], today: Day) {
+// Replaces the supporters with those of a file that `list_file.read` has accepted.
+pub fn Campaign.load(edit self, file: Contents, today: Day) {
   spec mailing = (old @mailing_date) else today
   claim @plan == old @plan and @mailing_date == mailing
-  claim is_gathered(@supporters, rows, mailing)
+  claim is_gathered(@supporters, file.rows, mailing) and @ignored_columns == file.ignored
 
   // No suggested amount takes an ID past the limit, on top of all that the file has for it.
   claim every person in @supporters {
     every amount in suggest(@plan, person).amounts {
-      cents_in(rows, person.code) + amount * 100 <= @plan.limit.units
+      cents_in(file.rows, person.code) + amount * 100 <= @plan.limit.units
     }
   }
 
   date = @mailing_date else today
-  @supporters = roster.supporters(rows, date)
+  @supporters = roster.supporters(file.rows, date)
+  @ignored_columns = file.ignored
   @mailing_date = date
 }
 
@@ -73,6 +80,7 @@ fn aged(person: Supporter, days: Int) -> Supporter {
 // Does nothing if the list has gone, as it may have in another tab.
 pub fn Campaign.move_mailing(edit self, date: Day) {
   claim @plan == old @plan and @supporters.size == (old @supporters).size
+  claim @ignored_columns == old @ignored_columns
   claim if old @mailing_date is none { self == old self }
 
   // Each gift keeps its date.

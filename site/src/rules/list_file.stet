@@ -12,7 +12,39 @@ pub data Refusal { problems: List<Problem> }
 // A row of the file that isn't empty. If it can't be split into cells, `damage` says why.
 data Line { number: Int, texts: List<Text> = [], damage: csv.ErrorKind? = none }
 
-pub fn read_rows(file: [u8]) -> List<Row> { rows_of(lines_of(file)) }
+// Columns are numbered from 1, and a heading may be blank.
+pub data IgnoredColumn { key number: Int, heading: Text }
+
+pub data Contents { rows: List<Row>, ignored: List<IgnoredColumn> }
+
+pub fn read(file: [u8]) -> Contents { contents_of(lines_of(file)) }
+
+fn contents_of(lines: [Line]) -> Contents {
+  // Whatever the file holds, even a heading, is in a column that's read or one that's named.
+  claim if succeeds {
+    every line in lines {
+      every at, text in line.texts {
+        heading = lines[0].texts[at]
+        text == ""
+          or column_named(heading) is not none
+          or result.ignored.has(IgnoredColumn { number: at + 1, heading })
+      }
+    }
+  }
+
+  // None is named that's read or empty, and they're named once each, from left to right.
+  claim if succeeds {
+    every place, column in result.ignored {
+      at = column.number - 1
+      lines[0].texts.get(at) == column.heading
+        and column_named(column.heading) is none
+        and (any line in lines { line.texts[at] != "" })
+        and every earlier in result.ignored[..place] { earlier.number < column.number }
+    }
+  }
+
+  Contents { rows: rows_of(lines), ignored: [] }
+}
 
 fn lines_of(file: [u8]) -> List<Line> {
   var reader = csv.line_reader_with(csv.Options {

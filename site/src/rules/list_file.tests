@@ -1,7 +1,9 @@
 import ./files { long_file, small_file, spoiled_file }
 
+fn read_rows(file: [u8]) -> List<Row> { read(file).rows }
+
 fn problems(file: [u8]) -> List<Problem> {
-  _ = read_rows(file) catch refusal { return refusal.problems }
+  _ = read(file) catch refusal { return refusal.problems }
   []
 }
 

@@ -2,7 +2,7 @@ import random
 import ./campaign { Campaign }
 import ./day { on }
 import ./files { small_file }
-import ./list_file { read_rows }
+import ./list_file
 import ./mail_merge { csv_text }
 import ./random_campaigns { random_campaign }
 import ./random_lists { expected_letters, random_date, random_file, random_records }
@@ -10,7 +10,7 @@ import ./random_lists { expected_letters, random_date, random_file, random_recor
 // The first screen's rules, with this file loaded and a mailing on 2027-02-01.
 pub fn loaded(file: Str) -> Campaign {
   var chosen = campaign.sample()
-  chosen.load(read_rows(file), on("2027-02-01"))
+  chosen.load(list_file.read(file), on("2027-02-01"))
   chosen
 }
 
@@ -66,7 +66,7 @@ test "the latest gift goes by its date, even after the mailing, and then by the 
 
 test "another file keeps the rules and the mailing date" {
   var chosen = loaded("ID,Name,Date,Amount\n1,Al,,")
-  chosen.load(read_rows(small_file), on("2031-07-04"))
+  chosen.load(list_file.read(small_file), on("2031-07-04"))
   expect chosen == loaded(small_file) and chosen.plan == campaign.sample().plan
 }
 
@@ -74,7 +74,7 @@ test "any file's letters agree with the plain model, wherever the mailing is mov
   var rng = random.new(seed), chosen = random_campaign(seed)
   records = random_records(edit rng)
   var mailing = random_date(edit rng)
-  chosen.load(read_rows(random_file(edit rng, records)), mailing)
+  chosen.load(list_file.read(random_file(edit rng, records)), mailing)
   for _ in 0..3 {
     letters = csv_text(chosen).lines()[1..].map(line => Text(line))
     expect letters == expected_letters(chosen.plan, records, mailing)
@@ -88,7 +88,7 @@ test "neither the order of a file's rows nor the mailing date changes anyone's r
   var records = random_records(edit rng)
   rooms = List.filled_by(2, _ => {
     rng.shuffle(edit records)
-    people = supporters(read_rows(random_file(edit rng, records)), random_date(edit rng))
+    people = supporters(list_file.read(random_file(edit rng, records)).rows, random_date(edit rng))
     people.map(person => (person.code, person.room(1500))).sorted()
   })
 

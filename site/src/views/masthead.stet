@@ -41,7 +41,12 @@ action replace_supporters() {
 
   if not await desk.may_replace_supporters("new supporters") { return }
   supporters = made_up.supporters(Random.below(1_000_000))
-  desk.change(it => it = Campaign { plan: it.plan, supporters, mailing_date: none })
+  desk.change(it => it = Campaign {
+    plan: it.plan,
+    supporters,
+    mailing_date: none,
+    ignored_columns: [],
+  })
 }
 
 fn download() {

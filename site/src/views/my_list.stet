@@ -26,7 +26,7 @@ action load_file(file: File) {
     return
   }
 
-  rows = list_file.read_rows(bytes) catch refusal {
+  contents = list_file.read(bytes) catch refusal {
     @problems = refusal.problems
     return
   }
@@ -36,7 +36,9 @@ action load_file(file: File) {
     return
   }
 
-  if await desk.may_replace_supporters(Files.name(file)) { desk.change(it => it.load(rows, date)) }
+  if await desk.may_replace_supporters(Files.name(file)) {
+    desk.change(it => it.load(contents, date))
+  }
 }
 
 fn today() -> Day? { Day.of(try locale.local_date(Clock.now())) }
