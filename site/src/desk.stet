@@ -17,6 +17,7 @@ live saved = storage.slot("campaign", campaign.sample(), on.outside_change: @his
 pub live plan = @saved.value.plan
 pub live supporters = @saved.value.supporters
 pub live mailing_date = @saved.value.mailing_date
+pub live ignored_columns = @saved.value.ignored_columns
 pub live entries = @saved.value.entries()
 pub live totals = spread.totals(@entries)
 pub live is_unreadable = @saved.is_unreadable

@@ -43,7 +43,15 @@ fn contents_of(lines: [Line]) -> Contents {
     }
   }
 
-  Contents { rows: rows_of(lines), ignored: [] }
+  rows = rows_of(lines)
+  var ignored = List<IgnoredColumn>()
+  for at, heading in lines[0].texts {
+    if column_named(heading) is none and lines.any(line => line.texts[at] != "") {
+      ignored.push(IgnoredColumn { number: at + 1, heading })
+    }
+  }
+
+  Contents { rows, ignored }
 }
 
 fn lines_of(file: [u8]) -> List<Line> {

@@ -39,6 +39,12 @@ test "headings are in any order or case, and others are ignored, even if blank o
     == read_rows("{headings}1,Al,1/8/2027,5")
 }
 
+test "each ignored column is named, unless it has neither a heading nor anything below" {
+  file = "\nNotes,ID,Name, ,Date,Amount,, Notes ,,REFUNDED\n,1,Al,,,, ,,,\n,2,Bo,,,,,,0,"
+  expect read(file).ignored.map(it => "{it.number} {it.heading}") == ["1 Notes", "8 Notes", "9 "]
+  expect read(small_file).ignored == []
+}
+
 test "every problem is found, by its row and column" {
   expect places(spoiled_file) == "3 Date, 5 Refunded, 6 Payments left, 8 Name"
   expect problems(spoiled_file)[3].text == "It has “Ana Ruiz”. In row 7, ID “D4” is “Dee Park”."

@@ -110,6 +110,7 @@ view Books() {
     <div><dt>"Refunded"</dt> <dd>{usd_text(@books.refunded)}</dd></div>
     <div><dt>"Pledged"</dt> <dd>{usd_text(@books.pledged)}</dd></div>
   </dl>
+  if not desk.ignored_columns.is_empty() { <IgnoredColumns/> }
   if not @shared.is_empty() {
     <div class="shared">
       <p>
@@ -121,4 +122,21 @@ view Books() {
       </ul>
     </div>
   }
+}
+
+view IgnoredColumns() {
+  <div class="ignored" role="status">
+    if desk.ignored_columns.size == 1 {
+      <p>"This column was ignored. Nothing in it counts toward the limit."</p>
+    } else {
+      <p>"These columns were ignored. Nothing in them counts toward the limit."</p>
+    }
+    <ul tabindex="0" aria-label="Ignored columns">
+      for column in desk.ignored_columns {
+        <li>
+          if column.heading == "" { "column {column.number}" } else { "“{column.heading}”" }
+        </li>
+      }
+    </ul>
+  </div>
 }

@@ -171,6 +171,15 @@ test "a column with no heading is named if it holds anything, for as long as its
   expect tab.count(css(".ignored")) == 0
 }
 
+test "a list that was saved before columns were named opens, and names none" {
+  tab = open_list()
+  text = tab.stored(:local, "campaign") else panic("it was just loaded")
+  expect text.contains(`,"ignored_columns":[]`)
+  tab.store(:local, "campaign", text.replace(`,"ignored_columns":[]`, ""))
+  tab.reload()
+  expect tab.count(css(".ignored")) == 0 and mail_merge_lines(tab) == small_download
+}
+
 test "the page says that the list couldn't be saved, for as long as it isn't" {
   tab = open_tab("/")
   tab.set_storage_full(true)
