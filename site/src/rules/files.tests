@@ -38,3 +38,6 @@ pub const misheaded_file = """
   ID,Name,Date,Amount,Monthly pledge,Payments remaining
   A1,Al Bo,2026-12-01,500,100,10
   """
+
+// Eve has $1,100 of room under $1,500, or $100 without her refund.
+pub const refunded_file = "ID,Name,Date,Amount,Refunded\nE5,Eve Long,2026-12-01,1400,1000"
