@@ -1,6 +1,7 @@
 // What becomes of a refund, a gift or a pledge that's typed in a sheet. These run in Chromium,
 // which decides when a field is left.
-import test_tabs { BrowserTab, css }
+import json
+import test_tabs { BrowserTab, css, wait }
 import ../office { in_chromium, mail_merge_lines, open_campaign, suggested }
 import ../rules/files { refunded_file }
 import ../rules/roster { loaded }
@@ -35,4 +36,62 @@ test "a blank refund counts as 0, as one step, unless it's abandoned with Escape
     tab.click("Undo")
     expect tab.texts(css(".books dd"))[3] == "$1,000" and suggested(tab) == ["$350 $500 $1,000"]
   }
+}
+
+// Each way in which the sheet, or one of its fields, can go.
+type Exit = close | escape | click_outside | swipe | working | replaced_elsewhere | gift_elsewhere
+
+fn leave(tab: BrowserTab, exit: Exit) {
+  match exit {
+    :close => tab.click("Close")
+    :escape => tab.press("escape")
+    :click_outside => {
+      tab.point_at(css("dialog"), -100.0, 300.0)
+      tab.pointer_down()
+      tab.pointer_up()
+    }
+    :swipe => {
+      tab.finger_down(css("dialog h2"), 5.0, 5.0)
+      tab.finger_move(css("dialog h2"), 450.0, 5.0)
+      tab.finger_up()
+    }
+    :working => tab.click("The working")
+    :replaced_elsewhere => save_elsewhere(tab, refunded_file.replace("E5,Eve Long", "F6,Flo Marsh"))
+    :gift_elsewhere => save_elsewhere(tab, "{refunded_file}\nE5,Eve Long,2026-01-01,7,7")
+  }
+
+  wait(1s)
+}
+
+fn save_elsewhere(tab: BrowserTab, file: Str) {
+  tab.store(:local, "campaign", json.encode(loaded(file)))
+}
+
+// Opens Eve's record as it was at first, with no notices left over.
+fn start_again(tab: BrowserTab) {
+  save_elsewhere(tab, refunded_file)
+  tab.reload()
+  open_record(tab)
+}
+
+fn notices(tab: BrowserTab) -> List<Text> {
+  tab.texts(css(".toast, #notices")).filter(text => text != "")
+}
+
+test "a refund that's typed either counts or brings a notice, however it's left" {
+  set_time_limit(300s)
+  tab = open_eve()
+  var faults = List<Text>()
+  for (typed, room_if_counted) in [("600", "$700"), ("", "$100"), ("$600", ""), ("1401", "")] {
+    for exit in Exit.all.filter(it => it != :escape) {
+      start_again(tab)
+      tab.type(refund, typed)
+      leave(tab, exit)
+      is_counted = room(tab) == room_if_counted and notices(tab) == []
+      is_told = room(tab) == "$1,100" and notices(tab) != []
+      if not is_counted and not is_told { faults.push("“{typed}” at {exit.name}") }
+    }
+  }
+
+  expect faults.join(", ") == ""
 }
