@@ -18,6 +18,8 @@ fn unfinished_in(field: HTMLInputElement) -> Typing? {
   if typing.field == field { typing } else { none }
 }
 
+pub fn text_in(field: HTMLInputElement) -> Text? { unfinished_in(field)?.latest }
+
 pub fn finish() { @current = none }
 
 // Whether the keys for Undo and Redo are for the text of the field that has the focus, and not for

@@ -1,4 +1,5 @@
 // A supporter's gifts and pledges, which can be changed to see what the rules make of them.
+import browser
 import icons { Icon }
 import locale
 import widgets/toasts
@@ -6,6 +7,7 @@ import ../desk
 import ../rules/day { Age, Day, age_at, day_before }
 import ../rules/money { Amount, Usd, usd_text }
 import ../rules/supporter { Basis, DaysAgo, Gift, Payments, Pledge, Supporter }
+import ../typing
 
 // A file may give one ID thousands of gifts or pledges. Past this, only those in view are drawn.
 const most_drawn = 200
@@ -65,6 +67,15 @@ view GiftRow(person: Supporter, at: Int, gift: Gift) {
     desk.change_supporter(person, it => it.gifts[place] = changed)
   }
 
+  // A field that's taken away while it has the focus is never left, so its typing isn't entered.
+  fn tell_if_dropped(field: HTMLInputElement) {
+    on_exit(() => if typing.text_in(field) is some(typed) {
+      refund = if typed.is_blank() { "The blank refund" } else { "The refund “{typed}”" }
+      toasts.show("{refund} for {person.name} wasn't entered.", kind: :warning)
+    })
+    await until false
+  }
+
   <li>
     <p>
       <b>{usd_text(gift.amount)}</b>
@@ -80,8 +91,10 @@ view GiftRow(person: Supporter, at: Int, gift: Gift) {
     <input
       aria-label="Refund of gift {at + 1}"
       inputmode="decimal"
-      value={gift.refunded}
-      on.change={set_refund(value)}
+      value={some(gift.refunded)}
+      on.change={set_refund(value else 0)}
+      on.keydown.escape={typing.finish()}
+      on.mount={await tell_if_dropped(element)}
     />
     <button
       class="ghost icon small"
