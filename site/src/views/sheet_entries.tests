@@ -2,7 +2,7 @@
 // which decides when a field is left.
 import json
 import test_tabs { BrowserTab, css, wait }
-import ../office { in_chromium, mail_merge_lines, open_campaign, suggested }
+import ../office { enter, in_chromium, mail_merge_lines, open_campaign, suggested }
 import ../rules/files { refunded_file }
 import ../rules/roster { loaded }
 
@@ -94,4 +94,43 @@ test "a refund that's typed either counts or brings a notice, however it's left"
   }
 
   expect faults.join(", ") == ""
+}
+
+const gift = "Gift in dollars"
+const monthly = "Dollars a month"
+
+fn not_added(field: Str, typed: Str) -> Text {
+  "The {if field == gift { "gift" } else { "monthly pledge" }} “{typed}” for Eve Long wasn't added."
+}
+
+fn toasts(tab: BrowserTab) -> List<Text> {
+  tab.texts(css(".toast")).map(text => Text(text.replace("×", "").trim()))
+}
+
+fn refusals(tab: BrowserTab) -> List<Text> { tab.texts(css("dialog .refusal")) }
+
+test "a refused gift is explained, and one that wasn't added is quoted" {
+  set_time_limit(120s)
+  tab = open_eve()
+  open_record(tab)
+  enter(tab, gift, "$900")
+  expect refusals(tab)
+    == ["Enter an amount such as 25, without the $. It may be from one cent to a million dollars."]
+  tab.click("Close")
+  expect toasts(tab) == ["The gift “$900” for Eve Long wasn't added."]
+
+  wait(1m)
+  open_record(tab)
+  tab.type(monthly, "100")
+  tab.press("escape")
+  expect toasts(tab) == ["The monthly pledge “100” for Eve Long wasn't added."]
+  expect room(tab) == "$1,100"
+
+  wait(1m)
+  open_record(tab)
+  tab.type("Date", "2026-12-01")
+  enter(tab, gift, "900")
+  tab.click("Close")
+  expect notices(tab) == []
+  expect mail_merge_lines(tab)[1..] == ["Eve Long,100,150,200,200.00,1500.00,E5,"]
 }
