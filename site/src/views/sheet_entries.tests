@@ -2,7 +2,7 @@
 // which decides when a field is left.
 import json
 import test_tabs { BrowserTab, css, wait }
-import ../office { enter, in_chromium, mail_merge_lines, open_campaign, suggested }
+import ../office { enter, in_chromium, mail_merge_lines, open_campaign, small_campaign, suggested }
 import ../rules/files { refunded_file }
 import ../rules/roster { loaded }
 
@@ -133,4 +133,80 @@ test "a refused gift is explained, and one that wasn't added is quoted" {
   tab.click("Close")
   expect notices(tab) == []
   expect mail_merge_lines(tab)[1..] == ["Eve Long,100,150,200,200.00,1500.00,E5,"]
+}
+
+test "a gift or a pledge that's typed is quoted once when it's dropped, and is never added" {
+  set_time_limit(300s)
+  tab = open_eve()
+  var faults = List<Text>()
+  for typed in ["900", "$900"] {
+    for exit in Exit.all {
+      start_again(tab)
+      tab.type(gift, typed)
+      tab.type(monthly, "1{typed}")
+      leave(tab, exit)
+
+      // A change to the same supporter leaves the forms as they are.
+      if exit == :gift_elsewhere {
+        expect notices(tab) == [] and tab.value(gift) == typed
+        leave(tab, :close)
+      }
+
+      is_told = toasts(tab).sorted() == [not_added(gift, typed), not_added(monthly, "1{typed}")]
+      if not is_told or room(tab) != "$1,100" { faults.push("“{typed}” at {exit.name}") }
+    }
+  }
+
+  expect faults.join(", ") == ""
+}
+
+test "typing in a form outlasts another change in the sheet, and an emptied form drops nothing" {
+  set_time_limit(120s)
+  tab = open_eve()
+  for field in [gift, monthly] {
+    for typed in ["900", "$900"] {
+      start_again(tab)
+      tab.type(field, typed)
+      tab.click("Remove gift 1")
+      expect tab.value(field) == typed and notices(tab) == []
+      tab.type(field, " ")
+      tab.click("Close")
+      expect notices(tab) == []
+    }
+  }
+}
+
+test "a gift or a pledge that another tab's change keeps out is quoted" {
+  set_time_limit(120s)
+  tab = open_eve()
+  newer = json.encode(loaded(refunded_file.replace("1000", "900")))
+  for field in [gift, monthly] {
+    start_again(tab)
+    tab.store(:local, "campaign", newer, is_heard: false)
+    enter(tab, field, "5")
+    expect toasts(tab).has(not_added(field, "5")) and tab.stored(:local, "campaign") == newer
+  }
+}
+
+test "each field of the forms says what it takes, for just as long as it's refused" {
+  set_time_limit(120s)
+  tab = open_eve()
+  for (name, field, accepted, refused, words) in [
+    ("Eve Long", gift, "0.01", ["$900", "0", "1000000.01"], "without the $"),
+    ("Eve Long", monthly, "1,000,000", ["$5", "1.005", "lots"], "without the $"),
+    ("Eve Long", "Date", "2099-12-31", ["", "1999-12-31", "2100-01-01"], "from 2000 to 2099"),
+    ("Eve Long", "Payments", "60", ["", "0", "61"], "from 1 to 60"),
+    ("Olga Park", "Days ago", "9999", ["", "-1", "10000"], "from 0 to 9999"),
+  ] {
+    if name == "Olga Park" { tab.store(:local, "campaign", json.encode(small_campaign())) }
+    tab.reload()
+    tab.click(name)
+    tab.click("Gifts and pledges")
+    for typed in refused {
+      enter(tab, field, typed)
+      expect refusals(tab).size == 1 and refusals(tab)[0].contains(words)
+      tab.type(field, accepted)
+      expect refusals(tab) == []
+    }
+  }
 }
