@@ -62,13 +62,17 @@ pub fn step_forward() {
 
 // A change to a clause or a supporter is worked out from the one that was `seen` on the screen.
 // Another tab may have edited that since, or given its id to another, and then nothing is changed.
-fn change_if(is_as_seen: pure fn(Campaign) -> Bool, make_change: pure fn(edit Campaign)) {
+fn change_if(
+  is_as_seen: pure fn(Campaign) -> Bool,
+  make_change: pure fn(edit Campaign),
+) -> ignorable Bool {
   if not is_as_seen(newest()) {
     toasts.show("Another tab had changed that. Check it, and try again.", kind: :warning)
-    return
+    return false
   }
 
   change(it => if is_as_seen(it) { make_change(edit it) })
+  true
 }
 
 pub fn change_clause(seen: Clause, make_change: pure fn(edit Clause)) {
@@ -79,7 +83,8 @@ pub fn remove_clause(seen: Clause) {
   change_if(it => it.plan.clauses.has(seen), it => it.plan.remove_clause(seen.id))
 }
 
-pub fn change_supporter(seen: Supporter, make_change: pure fn(edit Supporter)) {
+// Returns whether the change was made.
+pub fn change_supporter(seen: Supporter, make_change: pure fn(edit Supporter)) -> ignorable Bool {
   // A new gift's age was counted from this date.
   seen_date = @mailing_date
   change_if(

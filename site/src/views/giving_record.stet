@@ -1,5 +1,6 @@
 // A supporter's gifts and pledges, which can be changed to see what the rules make of them.
 import browser
+import editing { Draft }
 import icons { Icon }
 import locale
 import widgets/toasts
@@ -56,6 +57,11 @@ pub view GivingRecord(person: Supporter) {
   <PledgeForm person={person}/>
 }
 
+// Another tab's change can drop typing while this one is hidden, and then the notice has to stay.
+fn tell_of_loss(text: Str) {
+  toasts.show(text, kind: :warning, duration: if Window.is_visible() { 5s } else { 0s })
+}
+
 view GiftRow(person: Supporter, at: Int, gift: Gift) {
   fn set_refund(refunded: Usd) {
     changed = gift.with_refund(refunded) else {
@@ -71,8 +77,9 @@ view GiftRow(person: Supporter, at: Int, gift: Gift) {
   fn tell_if_dropped(field: HTMLInputElement) {
     on_exit(() => if typing.text_in(field) is some(typed) {
       refund = if typed.is_blank() { "The blank refund" } else { "The refund “{typed}”" }
-      toasts.show("{refund} for {person.name} wasn't entered.", kind: :warning)
+      tell_of_loss("{refund} for {person.name} wasn't entered.")
     })
+
     await until false
   }
 
@@ -122,8 +129,23 @@ view PledgeRow(person: Supporter, at: Int, pledge: Pledge) {
   </li>
 }
 
+const amount_rule =
+  "Enter an amount such as 25, without the $. It may be from one cent to a million dollars."
+
+// The amounts are drafts, which keep text that doesn't read until it's mended or has been quoted.
+fn is_refused(amount: Draft<Amount>) -> Bool {
+  amount.value() is none and not amount.text().is_blank()
+}
+
+fn tell_not_added(kind: Str, amount: Draft<Amount>, name: Str) {
+  if amount.text().is_blank() { return }
+  tell_of_loss("The {kind} “{amount.text()}” for {name} wasn't added.")
+}
+
+view Refusal(rule: Str) { <p class="refusal" role="alert">{rule}</p> }
+
 view GiftForm(person: Supporter) {
-  var amount: Amount? = none
+  var amount = Draft<Amount>.blank()
   var days_ago: DaysAgo? = 0
   var date: Day? = desk.mailing_date
 
@@ -133,17 +155,22 @@ view GiftForm(person: Supporter) {
     @days_ago
   }
 
-  fn add() {
-    gift = Gift { amount: @amount else return, days_ago: @age else return }
-    desk.change_supporter(person, it => it.add_gift(gift))
-    @amount = none
+  task tell_if_dropped {
+    on_exit(() => tell_not_added("gift", @amount, person.name))
+    await until false
   }
 
-  <form on.submit={add()}>
-    <label>
-      "Gift in dollars"
-      <input inputmode="decimal" data-own-undo={@amount.map(_ => "")} value={edit @amount}/>
-    </label>
+  fn add() {
+    gift = Gift { amount: @amount.value() else return, days_ago: @age else return }
+    if not desk.change_supporter(person, it => it.add_gift(gift)) {
+      tell_not_added("gift", @amount, person.name)
+    }
+
+    @amount = Draft<Amount>.blank()
+  }
+
+  <form edits={edit @amount} key={1} on.submit={add()}>
+    <AmountField label="Gift in dollars" amount={edit @amount}/>
     if desk.mailing_date is none {
       <label>"Days ago" <input inputmode="numeric" value={edit @days_ago}/></label>
     } else {
@@ -151,26 +178,54 @@ view GiftForm(person: Supporter) {
         "Date" <input type="date" min="2000-01-01" max="2099-12-31" value={edit @date}/>
       </label>
     }
-    <button disabled={@amount is none or @age is none}>"Add gift"</button>
+    <button disabled={@amount.value() is none or @age is none}>"Add gift"</button>
+    if is_refused(@amount) { <Refusal rule={amount_rule}/> }
+    if @days_ago is none { <Refusal rule="Enter from 0 to 9999 days."/> }
+    if desk.mailing_date is not none and @date is none {
+      <Refusal rule="Enter a date from 2000 to 2099."/>
+    }
   </form>
 }
 
 view PledgeForm(person: Supporter) {
-  var monthly: Amount? = none
+  var monthly = Draft<Amount>.blank()
   var payments_left: Payments? = 6
 
-  fn add() {
-    pledge = Pledge { monthly: @monthly else return, payments_left: @payments_left else return }
-    desk.change_supporter(person, it => it.pledges.push(pledge))
-    @monthly = none
+  task tell_if_dropped {
+    on_exit(() => tell_not_added("monthly pledge", @monthly, person.name))
+    await until false
   }
 
-  <form on.submit={add()}>
-    <label>
-      "Dollars a month"
-      <input inputmode="decimal" data-own-undo={@monthly.map(_ => "")} value={edit @monthly}/>
-    </label>
+  fn add() {
+    pledge = Pledge {
+      monthly: @monthly.value() else return,
+      payments_left: @payments_left else return,
+    }
+
+    if not desk.change_supporter(person, it => it.pledges.push(pledge)) {
+      tell_not_added("monthly pledge", @monthly, person.name)
+    }
+
+    @monthly = Draft<Amount>.blank()
+  }
+
+  <form edits={edit @monthly} key={1} on.submit={add()}>
+    <AmountField label="Dollars a month" amount={edit @monthly}/>
     <label>"Payments" <input inputmode="numeric" value={edit @payments_left}/></label>
-    <button disabled={@monthly is none or @payments_left is none}>"Add pledge"</button>
+    <button disabled={@monthly.value() is none or @payments_left is none}>"Add pledge"</button>
+    if is_refused(@monthly) { <Refusal rule={amount_rule}/> }
+    if @payments_left is none { <Refusal rule="Enter from 1 to 60 payments."/> }
   </form>
+}
+
+view AmountField(label: Str, edit amount: Draft<Amount>) {
+  <label>
+    {label}
+    <input
+      inputmode="decimal"
+      aria-invalid={is_refused(@amount)}
+      data-own-undo={if @amount.text() == "" { none } else { some("") }}
+      value={edit @amount}
+    />
+  </label>
 }

@@ -193,6 +193,16 @@ test "what's typed for one supporter isn't left for another with the same name" 
   expect tab.texts(css("dialog .code")) == ["ID E5"] and tab.value("Gift in dollars") == ""
 }
 
+test "the notice of a gift that another tab's load dropped waits for this tab to be seen" {
+  tab = open_loaded_record("007")
+  tab.type("Gift in dollars", "900")
+  tab.hide()
+  tab.store(:local, "campaign", json.encode(loaded("ID,Name,Date,Amount\nF6,Flo Marsh,,")))
+  wait(5m)
+  tab.show()
+  expect tab.is_visible("The gift “900” for Ana Ruiz wasn't added.")
+}
+
 test "a sheet with thousands of gifts draws only some of them, and counts them all" {
   set_time_limit(120s)
   tab = open_campaign(loaded(long_file(2000, ids: 1, amount: "0.50")))
