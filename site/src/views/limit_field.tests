@@ -31,3 +31,39 @@ test "the limit takes its message's example, in French, German and English" {
     tab.close()
   }
 }
+
+// Between them, these have each decimal mark, each way of grouping digits, and digits of their own.
+const languages: List<Text> = ["en-US", "en-IN", "fr", "de", "de-CH", "pt-BR", "ar-EG", "fa", "ja"]
+
+test "each field with an example takes it as the same sum, in any language" {
+  set_time_limit(240s)
+  for language in languages {
+    tab = open_in(language)
+    enter(tab, "Contribution limit", "700")
+    for (field, saved_as) in [
+      ("Contribution limit", "limit"),
+      ("Gift in dollars", "amount"),
+      ("Dollars a month", "monthly"),
+    ] {
+      if field == "Gift in dollars" {
+        tab.click(css("tbody tr:first-child .row-link"))
+        tab.click("Gifts and pledges")
+      }
+
+      enter(tab, field, "$900")
+      shown = example(tab)
+      sum = "\"{saved_as}\":{shown.replace(",", "")}.00"
+      before = times_saved(tab, sum)
+      enter(tab, field, shown)
+      expect (language, tab.texts(css(".refusal"))) == (language, [])
+      expect times_saved(tab, sum) == before + 1
+    }
+
+    tab.close()
+  }
+}
+
+fn times_saved(tab: BrowserTab, text: Str) -> Int {
+  saved = tab.stored(:local, "campaign") else panic("a limit has been entered")
+  saved.split_text(text).list().size - 1
+}
