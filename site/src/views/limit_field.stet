@@ -18,7 +18,7 @@ pub view LimitField() {
       "The most that one person may give. Gifts and scheduled pledges count toward it, and refunds come off."
     </p>
     <p class="refusal">
-      "Enter an amount such as 1,500, without the $. The limit is still {usd_text(desk.plan.limit)}."
+      "Enter an amount such as 1500, without the $. The limit is still {usd_text(desk.plan.limit)}."
     </p>
   </section>
 }

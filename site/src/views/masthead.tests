@@ -38,7 +38,7 @@ test "a limit that's typed but not entered still counts in the download" {
 
 test "a mistyped limit isn't guessed at, and the page says which limit it's using" {
   set_time_limit(120s)
-  refusal = "Enter an amount such as 1,500, without the $. The limit is still $1,000."
+  refusal = "Enter an amount such as 1500, without the $. The limit is still $1,000."
   tab = open_office()
   expect not tab.is_visible(refusal)
   enter(tab, "Contribution limit", "12,50")
