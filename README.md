@@ -7,11 +7,6 @@ A page on which a campaign's finance director builds the rules that choose three
     stet test --thorough --scripts   # runs the tests, some of them in Chromium
     stet release                     # writes the site to site/dist
 
-## Open questions
-
-1. **Should a supporter without room for the featured amount get the dinner letter?** The ticket puts it on each letter's card, but no suggestion may pass the limit. So someone with $150 of room keeps their usual card, with no $250 on it, and their working says why. They're still in the download.
-2. **May the featured amount be under the smallest amount?** The ticket allows it from $1, but no card asks for less than the smallest amount. So it's accepted and goes on no card, and the page says so under the field. Lower the smallest amount to use it.
-
 ## Using it
 
 1. Enter the **contribution limit**. The $1,500 that's there at first is only an example.
@@ -20,11 +15,15 @@ A page on which a campaign's finance director builds the rules that choose three
 4. Pick a **supporter** to see their reply card, their room and each step of the working, which names the amounts that came out or were added, and says why if the card is short. You can give them a gift, a refund or a pledge there, and watch the amounts change.
 5. **Download** a CSV file with a row for each letter. It follows the mailing date and the rules that the page shows. A file comes only when you press its button, once for each press, and never from Enter in a field.
 
-A number, or a mailing date that you type, counts once you press Enter or leave its field. A new friendly figure, gift or pledge needs Enter or its button, and Escape closes a supporter's sheet without a refund that you're still typing.
+A number, or a mailing date that you type, counts once you press Enter or leave its field. A new friendly figure, gift or pledge needs Enter or its button. A message's example is written so that its field takes it in any language.
+
+**A refund, gift or pledge that you type in a sheet counts, or you're told that it didn't,** unless you reload, or abandon a refund with Escape. A blank refund counts as 0. A refused field in the gift or pledge form says what it takes. If the sheet drops a gift or a monthly amount, as when you close it or turn to the working, a notice names the supporter and quotes your typing. It's never added for you. A notice that comes while the tab is hidden stays until you dismiss it.
 
 A number in the rules, or a mailing date, that's refused stays in its field, marked in red, and stops the download. If you change something else first, the field may go back to its old value, with a notice that quotes what you typed.
 
 Undo goes back up to 100 changes, until you reload or another tab makes a change. A tab that has missed another's save catches up before it changes or downloads anything. If the clause or supporter that you were editing has changed, or the mailing date of that supporter's list, it says so and leaves your edit out.
+
+**A number in your rules changes only by your own entry, a preset, the page's Undo or Redo, or another tab's save.** Ctrl+Z and Ctrl+Shift+Z do what the Undo and Redo buttons do, even in a field, as they do straight after a removal or an entry. But in a search box, or amid unfinished typing, they change only that field's text, and go back no further than where the typing began. They never just rewrite another field.
 
 ## A featured amount
 
@@ -47,6 +46,7 @@ While it's set, everyone's working ends with a step that says what it did, or wh
 **Every gift in the file counts toward the limit, whatever election it was for. Two IDs are never treated as one person,** even if they share a name or an address, so someone who's in your records under two IDs has the whole limit under each.
 
 - The file is UTF-8, with at most 20,000 rows below its headings and 5,000 supporters. Its headings are ID, Name, Date and Amount, and optionally Refunded, Monthly, Payments left and Address, in any order or letter case. Other columns, empty rows and spaces around a cell are ignored.
+- **Every column that holds anything is either read or named as ignored,** in order, beside the totals. Nothing in those counts toward the limit, and the page doesn't guess what a heading means. One with no heading is named by its number, if it holds anything. The names are saved with the list and follow Undo. A list that was saved before the page named them shows none, so load it again to check.
 - Every row needs an ID and a name. It may hold a gift (Date and Amount, with any Refunded), a pledge (Monthly and Payments left), both or neither. Identical rows all count, and of two gifts on one day, the lower row is the latest.
 - Rows with exactly the same ID are one supporter, and must agree on the name. Their address is the first that isn't blank. Supporters are in the order of their first rows.
 - Money is written 1250, 1,250.50 or $1,250.50, and dates 2027-01-08 or 1/8/2027, month first, from 2000 to 2099. Numbers have the same ranges as in a supporter's sheet.
@@ -83,8 +83,9 @@ A rule that's **proved** holds for every supporter, limit, list of clauses and f
 - There's one supporter for each ID, who has each gift, refund and pledge of that ID's rows exactly once, and no other. So no suggested amount takes an ID past the limit.
 - Neither the order of the rows nor the mailing date changes anyone's room. Moving the mailing keeps each gift's date, amount and refund, and each pledge.
 - A load keeps your rules, and the mailing date if there is one.
+- Any other column that has a heading, or anything in a cell, is listed as ignored, once and in order. None that's read is. A load keeps that list, and so does moving the mailing. Showing it is only tested.
 
-**That covers only the columns with the eight headings above.** Pledges under other headings, such as "Monthly pledge" and "Payments remaining", are ignored with no warning, so check the page's totals against your books. Reading the file is only tested: splitting it into rows and cells, finding its headings, and reading each sum and date. The check that refuses a missing or repeated heading is proved, and that a load runs it is tested.
+**Only the columns with the eight headings above count.** Pledges under other headings, such as "Monthly pledge" and "Payments remaining", take no room, so check the ignored columns, and the page's totals against your books. Reading the file is only tested: splitting it into rows and cells, finding its headings, and reading each sum and date. The check that refuses a missing or repeated heading is proved, and that a load runs it is tested.
 
 **Proved of the download's text:**
 
@@ -102,7 +103,8 @@ A rule that's **proved** holds for every supporter, limit, list of clauses and f
 
 **Only tested:**
 
-- The controls: that each changes the right thing, saving, two tabs, Undo, where a new gift is listed, and that presets and New supporters keep the featured amount.
+- The controls: that each changes the right thing, saving, two tabs, Undo and its keys, where a new gift is listed, and that presets and New supporters keep the featured amount.
+- Typing: that what's typed in a sheet counts or brings a notice, with each way of leaving it, and that each message's example is accepted, in nine languages.
 - Loading: that a good file is accepted and a refused one changes nothing, its size limits and list of problems, each supporter's name, address and place in the list, that the lower row is the latest, shared names, and asking before a list is replaced.
 - Downloading: that a file comes once for each press and never otherwise, follows your newest changes, waits for a refused number or date, and has the right words as headings.
 - All that the page shows, such as the charts' counts, the list's pages, the totals, and the working's words and which steps it has.
@@ -116,7 +118,20 @@ Most of those tests use figures that were worked out by hand. Downloads are also
 3. **The smallest amount counts as a friendly figure for filling a card,** but not for rounding or ties. If it's $110, a large giver with $120 of room is asked for $110.
 4. **A gift that was refunded in full doesn't make a recent giver.** Someone with no other gift is treated as yet to give, even if it was yesterday and recent givers are skipped.
 5. **The number fields refuse a $.** They follow the browser's language, as in 1500,00. Only the friendly figures take a $.
-6. **Presets don't ask first, and nor does New supporters while the supporters are made up.** Saved work gets no more protection. Undo is gone after a reload, and a browser that's killed can lose a minute of saves. Saved work that can't be read gives way to the sample and its $1,500 limit, with a warning that goes at your first change.
+6. **Presets don't ask first, and nor does New supporters while the supporters are made up.** Saved work gets no more protection. Undo is gone after a reload, and a browser that's killed can lose a minute of saves.
+7. **Someone without room for the featured amount still gets their letter,** with their usual card. Their working says why.
+8. **A featured amount under the smallest amount is accepted, and goes on no card.** The page says so under the field.
+
+## Limits
+
+The owner has decided to leave these as they are.
+
+- **A few harmless cells gain a ' in the download,** such as the ID '007, the name True, or a line of an address that begins with a dash.
+- **Ditto marks can join two rows.** A lone " in a cell, with another below it, makes one cell of all that's between them, as CSV says. The lower row's gift can then be lost, and the only sign is the totals.
+- **IDs or names that nearly match aren't pointed out.** A1 and a1 are two people, each with the whole limit, and names that differ by a space aren't listed as shared.
+- **A mailing date that has passed brings no warning.** It stays for the next file, and clauses count back from it.
+- **The warning about unreadable work goes at your first change.** Saved work that can't be read gives way to the sample and its $1,500 limit, so enter your limit again before anything else.
+- **A reload drops what you haven't entered,** with no notice. So does leaving the page.
 
 ## Where the brief was silent
 
@@ -145,6 +160,6 @@ For a loaded list:
 
 ## The code
 
-site/src/rules has the rules, with no vars or views. A file goes through list_file.stet, list_row.stet and roster.stet there. Every gift is kept as its age in days at the mailing, which is negative for a later one, so the clauses treat loaded and made-up gifts alike, and moving the mailing changes every age. A `Suggestion` keeps the card from before the featured amount as `fitted`, which the outcome goes by, and the one that's sent as `amounts`. site/src/desk.stet has the state, and site/src/views draws it. The page tests share the six supporters in site/src/office.tests. site/src/downloads.tests presses Enter in every field, and runs in Chromium, which sends a form at some keys where the simulated browser doesn't. The plain model is site/src/rules/model.tests, with random_lists.tests for files. It and each `spec fn` repeat the rules on purpose, so don't merge them with the code.
+site/src/rules has the rules, with no vars or views. A file goes through list_file.stet, list_row.stet and roster.stet there. Every gift is kept as its age in days at the mailing, which is negative for a later one, so the clauses treat loaded and made-up gifts alike, and moving the mailing changes every age. A `Suggestion` keeps the card from before the featured amount as `fitted`, which the outcome goes by, and the one that's sent as `amounts`. site/src/desk.stet has the state, and site/src/views draws it. site/src/typing.stet knows what has been typed and not entered, and keeps the browser's own undo to that. The page tests share the six supporters in site/src/office.tests. site/src/downloads.tests presses Enter in every field, and runs in Chromium, which sends a form at some keys where the simulated browser doesn't. The plain model is site/src/rules/model.tests, with random_lists.tests for files. It and each `spec fn` repeat the rules on purpose, so don't merge them with the code.
 
-The page uses Stet's look, data_table, sortable, undo, icons, dialog, menus, tabs, toasts, tooltips, shortcuts, combobox and uploads' file button. It has no upload queue, since nothing is sent. It leaves out extra/panes, since the clauses need one width and the two columns merge on a narrow screen. The ledger and the gifts in a supporter's sheet are a sum and a few rows of fields, with nothing to sort or filter, so they're plain lists and not data tables. So are a file's problems and shared names, which are sentences to read in order. This copy of Stet has no part for charts, so those are HTML and CSS.
+The page uses Stet's look, data_table, sortable, undo, icons, dialog, menus, tabs, toasts, tooltips, shortcuts, combobox and uploads' file button. It has no upload queue, since nothing is sent. It leaves out extra/panes, since the clauses need one width and the two columns merge on a narrow screen. The ledger and the gifts in a supporter's sheet are a sum and a few rows of fields, with nothing to sort or filter, so they're plain lists and not data tables. So are a file's problems, ignored columns and shared names, which are only read in order. This copy of Stet has no part for charts, so those are HTML and CSS.

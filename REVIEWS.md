@@ -1,5 +1,7 @@
 # Reviews
 
+Nothing below is still open. Bug 2 and the questions that the owner left as they are now stand in README.md, under Limits and What the owner has decided. The rest have been fixed.
+
 ## 2027-01-08, at 87195d7
 
 Two bugs were found, and the program wasn't changed.

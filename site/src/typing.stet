@@ -18,12 +18,13 @@ fn unfinished_in(field: HTMLInputElement) -> Typing? {
   if typing.field == field { typing } else { none }
 }
 
+// What has been typed in the field and not entered, if it was the last to be typed in.
 pub fn text_in(field: HTMLInputElement) -> Text? { unfinished_in(field)?.latest }
 
 pub fn finish() { @current = none }
 
 // Whether the keys for Undo and Redo are for the text of the field that has the focus, and not for
-// the page. A field that holds something other than the campaign says `data-own-undo`.
+// the page. A field says `data-own-undo` if it's a search box, or holds what's yet to be added.
 pub fn has_keys() -> Bool {
   focused = document.active_element else return false
   unfinished() is not none or focused.matches("[type=search], [data-own-undo], :invalid")

@@ -79,6 +79,17 @@ test "amid typing, Ctrl+Z goes back to the number that was entered, and no furth
   expect mail_merge_lines(tab)[1..] == [letter_under_500]
 }
 
+test "undoing some typing doesn't put back a limit that another tab has replaced" {
+  set_time_limit(120s)
+  tab = open_eve()
+  enter(tab, limit, "900")
+  tab.press("7")
+  saved = tab.stored(:local, "campaign") else panic("a limit has been entered")
+  tab.store(:local, "campaign", saved.replace(`"limit":900`, `"limit":500`))
+  for _ in 0..3 { tab.press("ctrl+z") }
+  expect mail_merge_lines(tab)[1..] == [letter_under_500] and tab.value(limit) == "500.00"
+}
+
 const numbers: List<Text> = [
   limit,
   featured,
