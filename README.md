@@ -132,6 +132,7 @@ The owner has decided to leave these as they are.
 - **A mailing date that has passed brings no warning.** It stays for the next file, and clauses count back from it.
 - **The warning about unreadable work goes at your first change.** Saved work that can't be read gives way to the sample and its $1,500 limit, so enter your limit again before anything else.
 - **A reload drops what you haven't entered,** with no notice. So does leaving the page.
+- **A refund can bring a needless notice.** If you type in a refund, put its text back and close the sheet, a notice says that it wasn't entered, though the refund stands.
 
 ## Where the brief was silent
 

@@ -210,3 +210,15 @@ test "each field of the forms says what it takes, for just as long as it's refus
     }
   }
 }
+
+// README.md gives this as a limit.
+test "a refund whose text is put back stands, though a notice says that it wasn't entered" {
+  set_time_limit(120s)
+  tab = open_eve()
+  open_record(tab)
+  tab.focus(refund)
+  for key in ["end", "5", "backspace"] { tab.press(key) }
+  tab.click("Close")
+  expect toasts(tab) == ["The refund “1000.00” for Eve Long wasn't entered."]
+  expect room(tab) == "$1,100"
+}
