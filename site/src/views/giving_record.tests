@@ -1,6 +1,8 @@
 import json
 import test_tabs { BrowserTab, css, wait }
-import ../office { at_first, enter, open_campaign, open_office, small_campaign, suggested }
+import ../office {
+  at_first, enter, mail_merge_lines, open_campaign, open_office, small_campaign, suggested,
+}
 import ../rules/day { on }
 import ../rules/files { long_file, small_file }
 import ../rules/roster { loaded }
@@ -210,4 +212,17 @@ test "a sheet with thousands of gifts draws only some of them, and counts them a
   tab.click("Gifts and pledges")
   tab.click("Remove gift 2")
   expect tab.count(css(".gifts p")) < 200 and room(tab) == "$500.50"
+}
+
+test "a sheet with 201 pledges draws only some of them, and counts them all" {
+  set_time_limit(120s)
+  rows = "\nP1,Pia Roy,,,2,1".repeat(201)
+  tab = open_campaign(loaded("ID,Name,Date,Amount,Monthly,Payments left{rows}"))
+  tab.click("Pia Roy")
+  tab.click("Gifts and pledges")
+  expect room(tab) == "$1,098" and tab.count(css(".pledges p")) < 200
+  expect tab.texts(css(".pledges p"))[0] == "$2 a month, with 1 payment to come"
+  tab.click("Remove pledge 2")
+  tab.click("Close")
+  expect mail_merge_lines(tab)[1..] == ["Pia Roy,25,35,75,1100.00,1500.00,P1,"]
 }

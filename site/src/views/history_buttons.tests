@@ -68,6 +68,17 @@ test "the keys undo and redo a removed figure, and leave the featured amount" {
   expect tab.value(featured) == "250" and not tab.is_visible("Remove: $15")
 }
 
+test "Ctrl+Z brings back a figure that was removed after some typing, and leaves that typing" {
+  set_time_limit(120s)
+  tab = in_chromium(open_tab("/"))
+  tab.type("Add a friendly figure", "27")
+  tab.click("Remove: $750")
+  expect not tab.is_visible("Remove: $750")
+  tab.press("ctrl+z")
+  expect tab.is_visible("Remove: $750") and not tab.is_visible("Remove: $27")
+  expect tab.value("Add a friendly figure") == "27"
+}
+
 test "amid typing, Ctrl+Z goes back to the number that was entered, and no further" {
   set_time_limit(120s)
   tab = open_eve()

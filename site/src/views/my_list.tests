@@ -5,7 +5,9 @@ import ../office {
   at_first, enter, mail_merge_lines, february_first, load, open_behind, open_list, open_office,
   small_campaign, suggested,
 }
-import ../rules/files { long_file, misheaded_file, small_download, small_file, spoiled_file }
+import ../rules/files {
+  long_file, misheaded_file, refunded_file, small_download, small_file, spoiled_file,
+}
 import ../rules/random_lists { expected_letters, random_date, random_file, random_records }
 import ../rules/roster { loaded }
 
@@ -169,6 +171,26 @@ test "a column with no heading is named if it holds anything, for as long as its
   tab.click("New supporters")
   tab.click("Replace my list")
   expect tab.count(css(".ignored")) == 0
+}
+
+test "one ignored column is told of in the singular, and two shared names in the plural" {
+  tab = open_tab("/")
+  load(tab, "ID,Name,Date,Amount,Notes\n1,Al Bo,,,x\n2,Al Bo,,,\n3,Cy Dole,,,\n4,Cy Dole,,,")
+  expect tab.is_visible("This column was ignored. Nothing in it counts toward the limit.")
+  expect ignored(tab) == ["“Notes”"]
+  expect tab.has_text(css(".shared p"), "Different IDs share these names.")
+  expect tab.texts(css(".shared li")) == ["Al Bo: 1, 2", "Cy Dole: 3, 4"]
+}
+
+// Noon UTC on 1999-06-01.
+const last_century = 928_238_400_000
+
+test "a device whose date is in 1999 loads nothing, and says why"
+    with Clock = FakeClock { ms: last_century } {
+  tab = open_tab("/")
+  load(tab, refunded_file)
+  expect tab.is_visible("This device's date isn't from 2000 to 2099, so nothing was changed.")
+  expect tab.texts(css(".summary small"))[0] == "of 240" and books(tab) == ""
 }
 
 test "a list that was saved before columns were named opens, and names none" {

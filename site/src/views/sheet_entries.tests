@@ -222,3 +222,28 @@ test "a refund whose text is put back stands, though a notice says that it wasn'
   expect toasts(tab) == ["The refund “1000.00” for Eve Long wasn't entered."]
   expect room(tab) == "$1,100"
 }
+
+test "a refund that a finger pushes away is quoted, or called blank" {
+  set_time_limit(120s)
+  tab = open_eve()
+  for (typed, notice) in [
+    ("600", "The refund “600” for Eve Long wasn't entered."),
+    ("", "The blank refund for Eve Long wasn't entered."),
+  ] {
+    start_again(tab)
+    tab.type(refund, typed)
+    leave(tab, :swipe)
+    expect toasts(tab) == [notice] and room(tab) == "$1,100"
+  }
+}
+
+test "a refused refund and a dropped gift each bring one notice" {
+  set_time_limit(120s)
+  tab = open_eve()
+  open_record(tab)
+  tab.type(refund, "$600")
+  tab.type(gift, "5")
+  leave(tab, :close)
+  expect notices(tab).size == 2 and notices(tab).count(text => text.contains(refund)) == 1
+  expect toasts(tab) == ["The gift “5” for Eve Long wasn't added."] and room(tab) == "$1,100"
+}
