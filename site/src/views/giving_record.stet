@@ -10,9 +10,6 @@ import ../rules/money { Amount, Usd, usd_text }
 import ../rules/supporter { Basis, DaysAgo, Gift, Payments, Pledge, Supporter }
 import ../typing
 
-// A file may give one ID thousands of gifts or pledges. Past this, only those in view are drawn.
-const most_drawn = 200
-
 pub view GivingRecord(person: Supporter) {
   <dl class="bases">
     for basis in Basis.all {
@@ -27,34 +24,31 @@ pub view GivingRecord(person: Supporter) {
     "A gift counts for what's left after its refund. The typical one is the middle one by size."
   </p>
   <h3>"Gifts"</h3>
-  <ul class="gifts" tabindex="-1">
-    // The size is in the key, so that a double click can't also remove the row that moves up.
-    if person.gifts.size <= most_drawn {
-      for at, gift in person.gifts key (person.gifts.size, at) {
-        <GiftRow person={person} at={at} gift={gift}/>
-      }
-    } else {
-      for at, gift in person.gifts key (person.gifts.size, at) row_height 40 {
-        <GiftRow person={person} at={at} gift={gift}/>
-      }
-    }
-    if person.gifts.is_empty() { <li class="muted">"They haven't given yet."</li> }
-  </ul>
+  <RemovableList class="gifts" items={person.gifts} empty="They haven't given yet.">
+    view row(at, gift) { <GiftRow person={person} at={at} gift={gift}/> }
+  </RemovableList>
   <GiftForm person={person}/>
   <h3>"Pledges"</h3>
-  <ul class="pledges" tabindex="-1">
-    if person.pledges.size <= most_drawn {
-      for at, pledge in person.pledges key (person.pledges.size, at) {
-        <PledgeRow person={person} at={at} pledge={pledge}/>
-      }
-    } else {
-      for at, pledge in person.pledges key (person.pledges.size, at) row_height 40 {
-        <PledgeRow person={person} at={at} pledge={pledge}/>
-      }
-    }
-    if person.pledges.is_empty() { <li class="muted">"They have no payments to come."</li> }
-  </ul>
+  <RemovableList class="pledges" items={person.pledges} empty="They have no payments to come.">
+    view row(at, pledge) { <PledgeRow person={person} at={at} pledge={pledge}/> }
+  </RemovableList>
   <PledgeForm person={person}/>
+}
+
+// A file may give one ID thousands of gifts or pledges. Past this, only those in view are drawn.
+const most_drawn = 200
+
+// The size is in each row's key, so that a double click can't also remove the row that moves up.
+view RemovableList<T: Copy + Owned>(items: [T], empty: Str, row: view(Int, T), ...ul) {
+  <ul tabindex="-1" ...>
+    // A loop's `row_height` can't depend on a condition.
+    if items.size <= most_drawn {
+      for at, item in items key (items.size, at) { row(at, item) }
+    } else {
+      for at, item in items key (items.size, at) row_height 40 { row(at, item) }
+    }
+    if items.is_empty() { <li class="muted">{empty}</li> }
+  </ul>
 }
 
 // Another tab's change can drop typing while this one is hidden, and then the notice has to stay.
