@@ -9,6 +9,7 @@ import ../rules/day { Age, Day, age_at, day_before }
 import ../rules/money { Amount, Usd, usd_text }
 import ../rules/supporter { Basis, DaysAgo, Gift, Payments, Pledge, Supporter }
 import ../typing
+import ./dropped_entries { tell_not_added, watch_refund, when_removed }
 
 pub view GivingRecord(person: Supporter) {
   <dl class="bases">
@@ -51,11 +52,6 @@ view RemovableList<T: Copy + Owned>(items: [T], empty: Str, row: view(Int, T), .
   </ul>
 }
 
-// Another tab's change can drop typing while this one is hidden, and then the notice has to stay.
-fn tell_of_loss(text: Str) {
-  toasts.show(text, kind: :warning, duration: if Window.is_visible() { 5s } else { 0s })
-}
-
 view GiftRow(person: Supporter, at: Int, gift: Gift) {
   fn set_refund(refunded: Usd) {
     changed = gift.with_refund(refunded) else {
@@ -65,16 +61,6 @@ view GiftRow(person: Supporter, at: Int, gift: Gift) {
 
     place = at
     desk.change_supporter(person, it => it.gifts[place] = changed)
-  }
-
-  // A field that's taken away while it has the focus is never left, so its typing isn't entered.
-  fn tell_if_dropped(field: HTMLInputElement) {
-    on_exit(() => if typing.text_in(field) is some(typed) {
-      refund = if typed.is_blank() { "The blank refund" } else { "The refund “{typed}”" }
-      tell_of_loss("{refund} for {person.name} wasn't entered.")
-    })
-
-    await until false
   }
 
   <li>
@@ -95,7 +81,7 @@ view GiftRow(person: Supporter, at: Int, gift: Gift) {
       value={some(gift.refunded)}
       on.change={set_refund(value else 0)}
       on.keydown.escape={typing.finish()}
-      on.mount={await tell_if_dropped(element)}
+      on.mount={await watch_refund(element, person.name)}
     />
     <button
       class="ghost icon small"
@@ -131,11 +117,6 @@ fn is_refused(amount: Draft<Amount>) -> Bool {
   amount.value() is none and not amount.text().is_blank()
 }
 
-fn tell_not_added(kind: Str, amount: Draft<Amount>, name: Str) {
-  if amount.text().is_blank() { return }
-  tell_of_loss("The {kind} “{amount.text()}” for {name} wasn't added.")
-}
-
 view Refusal(rule: Str) { <p class="refusal" role="alert">{rule}</p> }
 
 view GiftForm(person: Supporter) {
@@ -150,14 +131,13 @@ view GiftForm(person: Supporter) {
   }
 
   task tell_if_dropped {
-    on_exit(() => tell_not_added("gift", @amount, person.name))
-    await until false
+    await when_removed(() => tell_not_added("gift", @amount.text(), person.name))
   }
 
   fn add() {
     gift = Gift { amount: @amount.value() else return, days_ago: @age else return }
     if not desk.change_supporter(person, it => it.add_gift(gift)) {
-      tell_not_added("gift", @amount, person.name)
+      tell_not_added("gift", @amount.text(), person.name)
     }
 
     @amount = Draft<Amount>.blank()
@@ -186,8 +166,7 @@ view PledgeForm(person: Supporter) {
   var payments_left: Payments? = 6
 
   task tell_if_dropped {
-    on_exit(() => tell_not_added("monthly pledge", @monthly, person.name))
-    await until false
+    await when_removed(() => tell_not_added("monthly pledge", @monthly.text(), person.name))
   }
 
   fn add() {
@@ -197,7 +176,7 @@ view PledgeForm(person: Supporter) {
     }
 
     if not desk.change_supporter(person, it => it.pledges.push(pledge)) {
-      tell_not_added("monthly pledge", @monthly, person.name)
+      tell_not_added("monthly pledge", @monthly.text(), person.name)
     }
 
     @monthly = Draft<Amount>.blank()
