@@ -1,15 +1,15 @@
 // A supporter's gifts and pledges, which can be changed to see what the rules make of them.
 import browser
-import editing { Draft }
 import icons { Icon }
 import locale
 import widgets/toasts
 import ../desk
-import ../rules/day { Age, Day, age_at, day_before }
-import ../rules/money { Amount, Usd, usd_text }
-import ../rules/supporter { Basis, DaysAgo, Gift, Payments, Pledge, Supporter }
+import ../rules/day { day_before }
+import ../rules/money { Usd, usd_text }
+import ../rules/supporter { Basis, Gift, Pledge, Supporter }
 import ../typing
-import ./dropped_entries { tell_not_added, watch_refund, when_removed }
+import ./dropped_entries { watch_refund }
+import ./record_forms { GiftForm, PledgeForm }
 
 pub view GivingRecord(person: Supporter) {
   <dl class="bases">
@@ -107,98 +107,4 @@ view PledgeRow(person: Supporter, at: Int, pledge: Pledge) {
       <Icon name={icons.trash_2}/>
     </button>
   </li>
-}
-
-const amount_rule =
-  "Enter an amount such as 25, without the $. It may be from one cent to a million dollars."
-
-// The amounts are drafts, which keep text that doesn't read until it's mended or has been quoted.
-fn is_refused(amount: Draft<Amount>) -> Bool {
-  amount.value() is none and not amount.text().is_blank()
-}
-
-view Refusal(rule: Str) { <p class="refusal" role="alert">{rule}</p> }
-
-view GiftForm(person: Supporter) {
-  var amount = Draft<Amount>.blank()
-  var days_ago: DaysAgo? = 0
-  var date: Day? = desk.mailing_date
-
-  live age: Age? = if desk.mailing_date is some(mailing) {
-    @date.map(it => age_at(mailing, it))
-  } else {
-    @days_ago
-  }
-
-  task tell_if_dropped {
-    await when_removed(() => tell_not_added("gift", @amount.text(), person.name))
-  }
-
-  fn add() {
-    gift = Gift { amount: @amount.value() else return, days_ago: @age else return }
-    if not desk.change_supporter(person, it => it.add_gift(gift)) {
-      tell_not_added("gift", @amount.text(), person.name)
-    }
-
-    @amount = Draft<Amount>.blank()
-  }
-
-  <form edits={edit @amount} key={1} on.submit={add()}>
-    <AmountField label="Gift in dollars" amount={edit @amount}/>
-    if desk.mailing_date is none {
-      <label>"Days ago" <input inputmode="numeric" value={edit @days_ago}/></label>
-    } else {
-      <label>
-        "Date" <input type="date" min="2000-01-01" max="2099-12-31" value={edit @date}/>
-      </label>
-    }
-    <button disabled={@amount.value() is none or @age is none}>"Add gift"</button>
-    if is_refused(@amount) { <Refusal rule={amount_rule}/> }
-    if @days_ago is none { <Refusal rule="Enter from 0 to 9999 days."/> }
-    if desk.mailing_date is not none and @date is none {
-      <Refusal rule="Enter a date from 2000 to 2099."/>
-    }
-  </form>
-}
-
-view PledgeForm(person: Supporter) {
-  var monthly = Draft<Amount>.blank()
-  var payments_left: Payments? = 6
-
-  task tell_if_dropped {
-    await when_removed(() => tell_not_added("monthly pledge", @monthly.text(), person.name))
-  }
-
-  fn add() {
-    pledge = Pledge {
-      monthly: @monthly.value() else return,
-      payments_left: @payments_left else return,
-    }
-
-    if not desk.change_supporter(person, it => it.pledges.push(pledge)) {
-      tell_not_added("monthly pledge", @monthly.text(), person.name)
-    }
-
-    @monthly = Draft<Amount>.blank()
-  }
-
-  <form edits={edit @monthly} key={1} on.submit={add()}>
-    <AmountField label="Dollars a month" amount={edit @monthly}/>
-    <label>"Payments" <input inputmode="numeric" value={edit @payments_left}/></label>
-    <button disabled={@monthly.value() is none or @payments_left is none}>"Add pledge"</button>
-    if is_refused(@monthly) { <Refusal rule={amount_rule}/> }
-    if @payments_left is none { <Refusal rule="Enter from 1 to 60 payments."/> }
-  </form>
-}
-
-view AmountField(label: Str, edit amount: Draft<Amount>) {
-  <label>
-    {label}
-    <input
-      inputmode="decimal"
-      aria-invalid={is_refused(@amount)}
-      data-own-undo={if @amount.text() == "" { none } else { some("") }}
-      value={edit @amount}
-    />
-  </label>
 }

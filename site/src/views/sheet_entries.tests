@@ -194,9 +194,15 @@ test "each field of the forms says what it takes, for just as long as it's refus
   for (name, field, accepted, refused, words) in [
     ("Eve Long", gift, "0.01", ["$900", "0", "1000000.01"], "without the $"),
     ("Eve Long", monthly, "1,000,000", ["$5", "1.005", "lots"], "without the $"),
-    ("Eve Long", "Date", "2099-12-31", ["", "1999-12-31", "2100-01-01"], "from 2000 to 2099"),
-    ("Eve Long", "Payments", "60", ["", "0", "61"], "from 1 to 60"),
-    ("Olga Park", "Days ago", "9999", ["", "-1", "10000"], "from 0 to 9999"),
+    (
+      "Eve Long",
+      "Date",
+      "2099-12-31",
+      ["", "1999-12-31", "2100-01-01"],
+      "Enter a date from 2000 to 2099.",
+    ),
+    ("Eve Long", "Payments", "60", ["", "0", "61"], "Enter from 1 to 60 payments."),
+    ("Olga Park", "Days ago", "9999", ["", "-1", "10000"], "Enter from 0 to 9999 days."),
   ] {
     if name == "Olga Park" { tab.store(:local, "campaign", json.encode(small_campaign())) }
     tab.reload()
