@@ -1,5 +1,7 @@
 import test_tabs { becomes_true, css, open_tab }
-import ./office { at_first, enter, load, open_list, open_office, suggested }
+import ./office {
+  at_first, enter, load, mail_merge_lines, open_list, open_office, show_record, suggested,
+}
 import ./rules/files { small_file, spoiled_file }
 
 with test_tabs
@@ -13,8 +15,7 @@ test "a first visit has supporters and amounts to look at" {
 test "every letter on the first screen has three amounts" {
   tab = open_tab("/")
   expect tab.texts(css(".summary dd")) == ["205 of 240", "19", "8", "27", "$16,885 to $41,370"]
-  tab.click("Download for mail merge")
-  lines = tab.downloads()[0].text().lines()[1..]
+  lines = mail_merge_lines(tab)[1..]
   expect lines.size == 205 and lines.all(line => not line.contains(",,"))
   tab.type("Find a supporter", "Gus Lindqvist")
   expect becomes_true(2s, () => suggested(tab) == ["$350 $500 $750"])
@@ -68,8 +69,7 @@ test "the page, its table and a sheet fit a phone and a small laptop" {
     expect not tab.overflows_horizontally(css("html"))
     expect tab.bounding_box(css(".supporters table")).width
       < tab.bounding_box(css(".supporters")).width - 30.0
-    tab.click("Maya Okafor")
-    tab.click("Gifts and pledges")
+    show_record(tab, "Maya Okafor")
     expect not tab.overflows_horizontally(css("dialog"))
     tab.click("Close")
   }
@@ -77,8 +77,7 @@ test "the page, its table and a sheet fit a phone and a small laptop" {
 
 test "a loaded list, its problems and a sheet fit a phone and a small laptop" {
   set_time_limit(120s)
-  tab = open_tab("/")
-  load(tab, small_file.replace("B2", "5f0c1e9a7b3d4c28a6e1d90b44c7f213"))
+  tab = open_list(small_file.replace("B2", "5f0c1e9a7b3d4c28a6e1d90b44c7f213"))
   load(tab, spoiled_file)
   tab.click("What the file needs")
   for width in [360, 800, 1180] {
@@ -86,8 +85,7 @@ test "a loaded list, its problems and a sheet fit a phone and a small laptop" {
     expect not tab.overflows_horizontally(css("html"))
     expect tab.bounding_box(css(".supporters table")).width
       < tab.bounding_box(css(".supporters")).width - 30.0
-    tab.click("Ben Cho")
-    tab.click("Gifts and pledges")
+    show_record(tab, "Ben Cho")
     expect not tab.overflows_horizontally(css("dialog"))
     expect tab.bounding_box("Date").width >= 128.0
     tab.click("Close")

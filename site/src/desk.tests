@@ -1,6 +1,9 @@
 import json
 import test_tabs { BrowserTab, css, open_tab }
-import ./office { at_first, enter, open_behind, open_office, small_campaign, suggested }
+import ./office {
+  at_first, enter, mail_merge_lines, open_behind, open_office, show_record, small_campaign,
+  suggested,
+}
 import ./rules/supporter { Gift }
 
 with test_tabs
@@ -62,10 +65,7 @@ test "a double click on any Remove button does what one click does" {
     ("Remove gift 3", true),
   ] {
     tab = open_office()
-    if is_in_sheet {
-      tab.click("Maya Okafor")
-      tab.click("Gifts and pledges")
-    }
+    if is_in_sheet { show_record(tab, "Maya Okafor") }
 
     tab.click(button)
     after_one = tab.stored(:local, "campaign")
@@ -88,10 +88,7 @@ test "the keys undo and redo a change wherever it was made" {
     ("Remove pledge 1", true),
   ] {
     tab = open_office()
-    if is_in_sheet {
-      tab.click("Maya Okafor")
-      tab.click("Gifts and pledges")
-    }
+    if is_in_sheet { show_record(tab, "Maya Okafor") }
 
     before = tab.stored(:local, "campaign")
     tab.click(button)
@@ -115,13 +112,6 @@ fn changed_elsewhere() -> Campaign {
   newer.supporters[0].add_gift(Gift { days_ago: 60, amount: 5 })
   newer.supporters[2].name = "Uma Tran"
   newer
-}
-
-fn open_record_behind(name: Str) -> BrowserTab {
-  tab = open_behind(changed_elsewhere())
-  tab.click(name)
-  tab.click("Gifts and pledges")
-  tab
 }
 
 // Closes the tab, and expects that it saved what the other tab did, with just this change.
@@ -152,7 +142,8 @@ test "a tab that missed a save adds its own change, and erases nothing" {
   enter(tab, "Days in clause 1", "6")
   expect_added(tab, it => it.plan.clauses[0].audience = :recent(6))
 
-  tab = open_record_behind("Ravi Gill")
+  tab = open_behind(changed_elsewhere())
+  show_record(tab, "Ravi Gill")
   enter(tab, "Refund of gift 1", "680")
   expect_added(tab, it => it.supporters[5].gifts[0].refunded = 680)
 
@@ -184,13 +175,15 @@ test "a tab that missed a save won't change a clause or a supporter that it hasn
   }
 
   for field in ["Gift in dollars", "Dollars a month", "Refund of gift 1"] {
-    tab = open_record_behind("Olga Park")
+    tab = open_behind(changed_elsewhere())
+    show_record(tab, "Olga Park")
     enter(tab, field, "5")
     expect_refused(tab)
   }
 
   for button in ["Remove gift 2", "Remove pledge 1"] {
-    tab = open_record_behind("Maya Okafor")
+    tab = open_behind(changed_elsewhere())
+    show_record(tab, "Maya Okafor")
     tab.click(button)
     expect_refused(tab)
   }
@@ -203,8 +196,7 @@ test "an entry and the press that leaves its field both count, by mouse or by fi
   tab.click("Use clause 1")
   tab.type("First percent in clause 3", "60")
   tab.tap("Use clause 3")
-  tab.click("Maya Okafor")
-  tab.click("Gifts and pledges")
+  show_record(tab, "Maya Okafor")
   tab.type("Refund of gift 1", "0")
   tab.tap("Remove pledge 1")
 
@@ -230,7 +222,6 @@ test "a campaign that was saved before lists could be loaded still opens" {
   )
   tab.reload()
   expect tab.value("Featured amount, in dollars") == ""
-  tab.click("Download for mail merge")
-  expect tab.downloads()[0].text().lines()
+  expect mail_merge_lines(tab)
     == ["Name,Amount 1,Amount 2,Amount 3,Room left,Limit", "Ada Gill,10,15,20,825.00,900.00"]
 }

@@ -5,10 +5,11 @@ import random
 import test_tabs { BrowserTab, css, open_tab, wait }
 import time { Date }
 import ./office {
-  enter, february_first, in_chromium, load, open_campaign, small_campaign, suggested,
+  enter, february_first, files_so_far, in_chromium, load, open_campaign, open_list, show_record,
+  suggested, with_every_field,
 }
 import ./rules/campaign
-import ./rules/clause { Clause }
+import ./rules/files { two_supporters }
 import ./rules/model { expected_lines }
 import ./rules/money { Usd }
 import ./rules/random_campaigns { one_of }
@@ -17,21 +18,9 @@ import ./rules/supporter { Gift, Supporter }
 with Clock = FakeClock { ms: february_first }, test_tabs
 
 const download = "Download for mail merge"
-const two_supporters = "ID,Name,Date,Amount\nC3,Cy Dole,2027-01-18,40\nD4,Dee Park,,\n"
 const headings = "Name,Amount 1,Amount 2,Amount 3,Room left,Limit,ID,Address"
 const cy_letter = "Cy Dole,35,50,100,1460.00,1500.00,C3,"
 const dee_letter = "Dee Park,25,35,75,1500.00,1500.00,D4,"
-
-fn open_two_supporters() -> BrowserTab {
-  tab = in_chromium(open_tab("/"))
-  load(tab, two_supporters)
-  tab
-}
-
-// The lines of every file so far.
-fn files(tab: BrowserTab) -> List<List<Text>> {
-  tab.downloads().map(file => file.text().lines().map(line => Text(line)))
-}
 
 fn tells_of_a_file(tab: BrowserTab) -> Bool { tab.has_text(css("body"), "The file has") }
 
@@ -39,10 +28,10 @@ fn is_red(tab: BrowserTab, field: Str) -> Bool { tab.is_visible(css("{field}:use
 
 test "Enter sets the mailing date as one step, and gives no file" {
   set_time_limit(120s)
-  tab = open_two_supporters()
+  tab = in_chromium(open_list(two_supporters))
   enter(tab, "Mailing date", "2027-02-02")
   expect suggested(tab)[0] == "$35 $50 $100"
-  expect files(tab) == [] and not tells_of_a_file(tab)
+  expect files_so_far(tab) == [] and not tells_of_a_file(tab)
   tab.click("Undo")
   expect tab.value("Mailing date") == "2027-02-01"
   expect tab.texts(css(".supporters tbody tr:first-child td")).last() == "Skipped"
@@ -50,41 +39,41 @@ test "Enter sets the mailing date as one step, and gives no file" {
 
 test "Enter in a mailing date that hasn't changed gives no file" {
   set_time_limit(120s)
-  tab = open_two_supporters()
+  tab = in_chromium(open_list(two_supporters))
   tab.press_in("Mailing date", "enter")
-  expect files(tab) == [] and tab.value("Mailing date") == "2027-02-01"
+  expect files_so_far(tab) == [] and tab.value("Mailing date") == "2027-02-01"
 }
 
 test "trying three dates and then pressing Download gives one file, for the last" {
   set_time_limit(120s)
-  tab = open_two_supporters()
+  tab = in_chromium(open_list(two_supporters))
   for date in ["2027-03-01", "2027-02-02", "2027-01-10"] { enter(tab, "Mailing date", date) }
   tab.click(download)
-  expect files(tab) == [[headings, dee_letter]] and tells_of_a_file(tab)
+  expect files_so_far(tab) == [[headings, dee_letter]] and tells_of_a_file(tab)
 }
 
 test "Enter on Download gives one file, for a date that was typed but not entered" {
   set_time_limit(120s)
-  tab = open_two_supporters()
+  tab = in_chromium(open_list(two_supporters))
   tab.type("Mailing date", "2027-02-02")
   tab.press_in(download, "enter")
-  expect files(tab) == [[headings, cy_letter, dee_letter]]
+  expect files_so_far(tab) == [[headings, cy_letter, dee_letter]]
 }
 
 test "a refused date stops the download, and mending it doesn't start one" {
   set_time_limit(120s)
-  tab = open_two_supporters()
+  tab = in_chromium(open_list(two_supporters))
   enter(tab, "Mailing date", "1999-12-31")
   tab.click(download)
   expect tab.value("Mailing date") == "1999-12-31" and is_red(tab, "[type=date]")
-  expect files(tab) == []
+  expect files_so_far(tab) == []
   enter(tab, "Mailing date", "2027-02-01")
-  expect not is_red(tab, "[type=date]") and files(tab) == []
+  expect not is_red(tab, "[type=date]") and files_so_far(tab) == []
 }
 
 test "Enter in the mailing date keeps the focus there while a number is refused" {
   set_time_limit(120s)
-  tab = open_two_supporters()
+  tab = in_chromium(open_list(two_supporters))
   enter(tab, "Contribution limit", "$500")
   tab.press_in("Mailing date", "enter")
   expect is_red(tab, "#limit") and tab.is_focused("Mailing date")
@@ -92,7 +81,7 @@ test "Enter in the mailing date keeps the focus there while a number is refused"
 
 test "Enter in the rules, the search or a gift's date gives no file" {
   set_time_limit(120s)
-  tab = open_two_supporters()
+  tab = in_chromium(open_list(two_supporters))
   numbers: List<Text> = [
     "Contribution limit", "Days in clause 1", "Dollars in clause 3", "Percent in clause 4",
     "Days in clause 4", "First percent in clause 5", "Second percent in clause 5",
@@ -102,15 +91,14 @@ test "Enter in the rules, the search or a gift's date gives no file" {
   expect tab.count(css(".rules input[inputmode]")) == numbers.size
   for field in numbers + ["Find a supporter"] { tab.press_in(field, "enter") }
 
-  tab.click("Dee Park")
-  tab.click("Gifts and pledges")
+  show_record(tab, "Dee Park")
   tab.type("Gift in dollars", "100")
   enter(tab, "Date", "2026-12-01")
   expect tab.texts(css(".gifts p")) == ["$100 on Dec 1, 2026"]
   expect tab.texts(css(".reply-card li")) == ["$100", "$150", "$250"]
   tab.click("Close")
   expect tab.texts(css(".supporters tbody tr:last-child td"))[3] == "$1,400"
-  expect files(tab) == []
+  expect files_so_far(tab) == []
 }
 
 // A browser sends a form with no submit button if it has just one field, which would reload the
@@ -126,7 +114,7 @@ test "with no clauses, Enter in the few fields that are left gives no file, and 
     "Featured amount, in dollars",
   ] {
     tab.press_in(field, "enter")
-    expect files(tab) == [] and tab.is_enabled("Undo") and tab.is_focused(field)
+    expect files_so_far(tab) == [] and tab.is_enabled("Undo") and tab.is_focused(field)
   }
 }
 
@@ -146,7 +134,7 @@ fn expect_no_file_from_any_field(tab: BrowserTab, within: Str) {
     // The first may open a list or a calendar, which the second picks from.
     tab.press("enter")
     tab.press("enter")
-    culprit: Text? = if files(tab) != [] or tells_of_a_file(tab) { name } else { none }
+    culprit: Text? = if files_so_far(tab) != [] or tells_of_a_file(tab) { name } else { none }
     expect culprit == none
   }
 
@@ -155,12 +143,7 @@ fn expect_no_file_from_any_field(tab: BrowserTab, within: Str) {
 
 test "no field or choice gives a file at Enter, with made-up supporters or a loaded list" {
   set_time_limit(240s)
-  var every_field = small_campaign()
-  every_field.plan.clauses += [
-    Clause { id: 4, action: :start_at(40), audience: :lapsed(180) },
-    Clause { id: 5, action: :scale(50), audience: :major(250) },
-  ]
-  tab = in_chromium(open_campaign(every_field))
+  tab = in_chromium(open_campaign(with_every_field()))
 
   // A phone's table has one more choice, which sorts it.
   tab.resize(390, 800)
@@ -170,8 +153,7 @@ test "no field or choice gives a file at Enter, with made-up supporters or a loa
     tab.click("Filter by Outcome")
     expect_no_file_from_any_field(tab, ":popover-open")
     tab.press("escape")
-    tab.click(giver)
-    tab.click("Gifts and pledges")
+    show_record(tab, giver)
     expect_no_file_from_any_field(tab, "dialog")
     tab.click("Close")
   }
@@ -218,7 +200,7 @@ fn press(tab: BrowserTab, button: Str, how: Press) {
 
 test "among random entries, there's one file for each press, and it's as the page showed" {
   set_time_limit(240s)
-  tab = open_two_supporters()
+  tab = in_chromium(open_list(two_supporters))
   var rng = random.new(1), asked_for = List<List<Text>>()
   for _ in 0..120 {
     field = one_of(edit rng, Field.all)
@@ -235,7 +217,7 @@ test "among random entries, there's one file for each press, and it's as the pag
 
     // Only ten downloads may begin in 1.2 seconds.
     wait(200ms)
-    expect files(tab) == asked_for
+    expect files_so_far(tab) == asked_for
   }
 
   expect asked_for.size >= 20
@@ -243,7 +225,7 @@ test "among random entries, there's one file for each press, and it's as the pag
 
 test "each button gives its own file once, however it's pressed" {
   set_time_limit(120s)
-  tab = open_two_supporters()
+  tab = in_chromium(open_list(two_supporters))
   tab.click("What the file needs")
   var names = List<Text>()
   for how in Press.all {

@@ -1,7 +1,7 @@
 // The featured amount on the page, with figures that were worked out by hand.
 import clock { FakeClock }
-import test_tabs { BrowserTab, css, open_tab }
-import ./office { enter, february_first, load, mail_merge_lines, suggested }
+import test_tabs { BrowserTab, css }
+import ./office { enter, february_first, in_chromium, load, mail_merge_lines, open_list, suggested }
 
 with Clock = FakeClock { ms: february_first }, test_tabs
 
@@ -18,12 +18,6 @@ const four_supporters = """
 const with_none: List<Text> = ["$100 $150 $250", "No letter", "$25 $35 $75", "$200 $350 $500"]
 const with_250: List<Text> = ["$100 $150 $250", "No letter", "$25 $35 $250", "$250 $350 $500"]
 
-fn open_four() -> BrowserTab {
-  tab = open_tab("/")
-  load(tab, four_supporters)
-  tab
-}
-
 fn outcomes(tab: BrowserTab) -> List<Text> { tab.texts(css(".supporters tbody .status")) }
 
 fn working_of(tab: BrowserTab, name: Str) -> List<Text> {
@@ -35,7 +29,7 @@ fn working_of(tab: BrowserTab, name: Str) -> List<Text> {
 
 test "it's blank at first, and then goes on each card, in the working and in the download" {
   set_time_limit(120s)
-  tab = open_four()
+  tab = open_list(four_supporters)
   expect tab.value(field) == "" and suggested(tab) == with_none
   before = working_of(tab, "Dee Park")
   enter(tab, field, "250")
@@ -52,7 +46,7 @@ test "it's blank at first, and then goes on each card, in the working and in the
 }
 
 test "of two amounts that are equally near, the smaller goes" {
-  tab = open_four()
+  tab = open_list(four_supporters)
   enter(tab, field, "125")
   expect suggested(tab) == ["$125 $150 $250", "No letter", "$25 $35 $125", "$125 $350 $500"]
   enter(tab, field, "126")
@@ -60,7 +54,7 @@ test "of two amounts that are equally near, the smaller goes" {
 }
 
 test "the totals follow the cards, and the friendly figures stay as they were" {
-  tab = open_four()
+  tab = open_list(four_supporters)
   figures = tab.texts(css(".figures"))
   enter(tab, field, "27")
   expect suggested(tab) == ["$27 $150 $250", "No letter", "$27 $35 $75", "$27 $350 $500"]
@@ -70,7 +64,7 @@ test "the totals follow the cards, and the friendly figures stay as they were" {
 
 test "the charts and the reply card follow it, and so does a sheet that's open" {
   set_time_limit(120s)
-  tab = open_four()
+  tab = open_list(four_supporters)
   enter(tab, field, "600")
   tab.click("$501–1,000: 0 first, 0 second, 3 third")
   expect suggested(tab) == ["$100 $150 $600", "$25 $35 $600", "$200 $350 $600"]
@@ -86,7 +80,7 @@ test "the charts and the reply card follow it, and so does a sheet that's open" 
 }
 
 test "a short card gains it, and is still trimmed to fit" {
-  tab = open_four()
+  tab = open_list(four_supporters)
   enter(tab, "Contribution limit", "600")
   tab.type("When an amount doesn't fit", "Just leave it out")
   expect suggested(tab)[3] == "$200 $350"
@@ -95,7 +89,7 @@ test "a short card gains it, and is still trimmed to fit" {
 }
 
 test "it's left off a card where it would pass the limit" {
-  tab = open_four()
+  tab = open_list(four_supporters)
   enter(tab, field, "1400")
   expect suggested(tab) == ["$100 $150 $1,400", "No letter", "$25 $35 $1,400", "$200 $350 $500"]
   expect working_of(tab, "Eve Long").last()
@@ -108,19 +102,17 @@ test "it's left off a card where it would pass the limit" {
 
 test "it's on no card while it's under the smallest amount, and the page says so" {
   warning = "$1 is under the smallest amount, so it isn't on any card."
-  tab = open_four()
+  tab = open_list(four_supporters)
   enter(tab, field, "1")
   expect suggested(tab) == with_none and tab.is_visible(warning)
   enter(tab, "Smallest amount to ask for, in dollars", "1")
   expect suggested(tab)[0] == "$1 $150 $250" and not tab.is_visible(warning)
 }
 
+// This and the next run in Chromium, whose own checks stop the download.
 test "a refused entry stays in red and stops the download, and emptying the field is one step" {
   set_time_limit(120s)
-  tab = open_four()
-
-  // Asking for a size moves the test to Chromium, whose own checks stop the download.
-  _ = tab.bounding_box(css("html"))
+  tab = in_chromium(open_list(four_supporters))
   before = working_of(tab, "Dee Park")
   enter(tab, field, "250")
   for typed in ["0", "12.50", "1000001", "$250", "lots"] {
@@ -140,8 +132,7 @@ test "a refused entry stays in red and stops the download, and emptying the fiel
 
 test "a refused entry in a blank field stops the download until it's taken out" {
   set_time_limit(120s)
-  tab = open_four()
-  _ = tab.bounding_box(css("html"))
+  tab = in_chromium(open_list(four_supporters))
   enter(tab, field, "0")
   tab.click("Download for mail merge")
   expect tab.downloads().is_empty() and tab.value(field) == "0"
@@ -151,7 +142,7 @@ test "a refused entry in a blank field stops the download until it's taken out" 
 
 test "it outlasts a reload, a load, the mailing date, each preset and new supporters" {
   set_time_limit(120s)
-  tab = open_four()
+  tab = open_list(four_supporters)
   enter(tab, field, "250")
   tab.reload()
   load(tab, four_supporters)

@@ -1,4 +1,5 @@
-// A small campaign for the page tests, whose figures were worked out by hand.
+// What the page tests share: a small campaign whose figures were worked out by hand, ways to open
+// the page, and steps to take on it.
 import json
 import test_tabs { BrowserTab, css, open_tab }
 import ./rules/campaign { Campaign }
@@ -32,6 +33,16 @@ pub fn small_campaign() -> Campaign {
   }
 }
 
+// The small campaign, with clauses that have every other kind of number.
+pub fn with_every_field() -> Campaign {
+  var chosen = small_campaign()
+  chosen.plan.clauses += [
+    Clause { id: 4, action: :start_at(40), audience: :lapsed(180) },
+    Clause { id: 5, action: :scale(50), audience: :major(250) },
+  ]
+  chosen
+}
+
 pub fn open_campaign(chosen: Campaign) -> BrowserTab {
   tab = open_tab("/")
   tab.store(:local, "campaign", json.encode(chosen))
@@ -45,6 +56,13 @@ pub fn open_office() -> BrowserTab { open_campaign(small_campaign()) }
 pub fn open_behind(newer: Campaign) -> BrowserTab {
   tab = open_office()
   tab.store(:local, "campaign", json.encode(newer), is_heard: false)
+  tab
+}
+
+// Opens the first screen, and loads the file.
+pub fn open_list(file: Str = small_file) -> BrowserTab {
+  tab = open_tab("/")
+  load(tab, file)
   tab
 }
 
@@ -65,22 +83,34 @@ pub fn load(tab: BrowserTab, file: [u8]) {
   tab.type(css(".my-list input[type=file]"), "list.csv")
 }
 
-// Opens the first screen, and loads the small file.
-pub fn open_list() -> BrowserTab {
-  tab = open_tab("/")
-  load(tab, small_file)
-  tab
+// Opens the sheet of the supporter whom this target names, and turns to their gifts and pledges.
+pub fn show_record(tab: BrowserTab, supporter: Str) {
+  tab.click(supporter)
+  tab.click("Gifts and pledges")
 }
+
+// A target for the name in that row of the table, counting from 1.
+pub fn supporter_in_row(row: Int) -> Text { css(".supporters tbody tr:nth-child({row}) .row-link") }
 
 // 09:00 UTC on 2027-02-01, for a test's clock.
 pub const february_first = 1_801_472_400_000
 
-// Returns the lines of a new download, with its headings.
+// The lines of each file that has been downloaded.
+pub fn files_so_far(tab: BrowserTab) -> List<List<Text>> {
+  tab.downloads().map(file => file.text().lines().map(line => Text(line)))
+}
+
+// Presses Download, and returns the new file's lines, with its headings.
 pub fn mail_merge_lines(tab: BrowserTab) -> List<Text> {
   earlier = tab.downloads().size
   tab.click("Download for mail merge")
-  tab.downloads()[earlier].text().lines().map(line => Text(line))
+  files_so_far(tab)[earlier]
 }
+
+// These two read the sheet that's open.
+pub fn card_in_sheet(tab: BrowserTab) -> Text { tab.texts(css(".reply-card li")).join(" ") }
+
+pub fn room_in_sheet(tab: BrowserTab) -> Text { tab.texts(css(".ledger .total dd"))[0] }
 
 // The table's column of suggested amounts.
 pub fn suggested(tab: BrowserTab) -> List<Text> { tab.texts(css(".supporters .amounts")) }

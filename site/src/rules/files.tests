@@ -1,4 +1,14 @@
 // Lists of supporters that the tests share.
+import ./campaign { Campaign }
+import ./day { on }
+import ./list_file
+
+// The first screen's rules, with this file loaded and a mailing on 2027-02-01.
+pub fn loaded(file: Str) -> Campaign {
+  var chosen = campaign.sample()
+  chosen.load(list_file.read(file), on("2027-02-01"))
+  chosen
+}
 
 pub const small_file = """
   ID,Name,Date,Amount,Refunded,Monthly,Payments left,Address
@@ -41,3 +51,6 @@ pub const misheaded_file = """
 
 // Eve has $1,100 of room under $1,500, or $100 without her refund.
 pub const refunded_file = "ID,Name,Date,Amount,Refunded\nE5,Eve Long,2026-12-01,1400,1000"
+
+// Cy is a recent giver until 2027-02-01, and Dee has never given.
+pub const two_supporters = "ID,Name,Date,Amount\nC3,Cy Dole,2027-01-18,40\nD4,Dee Park,,\n"

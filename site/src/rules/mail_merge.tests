@@ -1,9 +1,8 @@
-import ./files { small_download, small_file }
+import ./files { loaded, small_download, small_file }
 import ./model { expected_lines }
 import ./people { giver, newcomer }
 import ./plan { Plan }
 import ./random_campaigns { random_campaign }
-import ./roster { loaded }
 import ./suggestion { Outcome }
 import ./supporter { Supporter }
 

@@ -1,18 +1,11 @@
 import random
 import ./campaign { Campaign }
 import ./day { on }
-import ./files { small_file }
+import ./files { loaded, small_file }
 import ./list_file
 import ./mail_merge { csv_text }
 import ./random_campaigns { random_campaign }
 import ./random_lists { expected_letters, random_date, random_file, random_records }
-
-// The first screen's rules, with this file loaded and a mailing on 2027-02-01.
-pub fn loaded(file: Str) -> Campaign {
-  var chosen = campaign.sample()
-  chosen.load(list_file.read(file), on("2027-02-01"))
-  chosen
-}
 
 fn cards(chosen: Campaign) -> List<List<Int>> { chosen.entries().map(it => it.suggestion.amounts) }
 

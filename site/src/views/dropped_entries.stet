@@ -21,7 +21,9 @@ pub fn watch_refund(field: HTMLInputElement, name: Str) {
 
 // `kind` is what the form adds, such as "gift". A blank form has nothing to lose.
 pub fn tell_not_added(kind: Str, typed: Str, name: Str) {
-  if not typed.is_blank() { tell_of_loss("The {kind} “{typed}” for {name} wasn't added.") }
+  if not typed.is_blank() {
+    tell_of_loss("The {kind} “{typed}” for {name} wasn't added.")
+  }
 }
 
 // Another tab's change can drop typing while this one is hidden, and then the notice has to stay.

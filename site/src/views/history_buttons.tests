@@ -3,7 +3,9 @@
 import clock { FakeClock }
 import random { Rng }
 import test_tabs { BrowserTab, css, open_tab, wait }
-import ../office { enter, february_first, in_chromium, load, mail_merge_lines, suggested }
+import ../office {
+  enter, february_first, in_chromium, mail_merge_lines, open_list, show_record, suggested,
+}
 import ../rules/random_campaigns { one_of }
 
 with Clock = FakeClock { ms: february_first }, test_tabs
@@ -13,9 +15,7 @@ const featured = "Featured amount, in dollars"
 const letter_under_500 = "Eve Long,50,75,100,100.00,500.00,E5,"
 
 fn open_eve() -> BrowserTab {
-  tab = in_chromium(open_tab("/"))
-  load(tab, "ID,Name,Date,Amount\nE5,Eve Long,2026-12-01,400")
-  tab
+  in_chromium(open_list("ID,Name,Date,Amount\nE5,Eve Long,2026-12-01,400"))
 }
 
 test "Ctrl+Z takes back a removed figure or an entered date, and leaves the limit" {
@@ -189,8 +189,7 @@ test "in a sheet, the keys take back what was added, but leave it alone amid typ
   set_time_limit(120s)
   tab = open_eve()
   enter(tab, limit, "500")
-  tab.click("Eve Long")
-  tab.click("Gifts and pledges")
+  show_record(tab, "Eve Long")
   for field in ["Refund of gift 1", "Gift in dollars", "Dollars a month"] {
     before = state(tab)
     enter(tab, field, "5")

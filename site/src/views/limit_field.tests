@@ -1,5 +1,5 @@
 import test_tabs { BrowserTab, css, open_blank_tab }
-import ../office { enter, in_chromium }
+import ../office { enter, in_chromium, show_record, supporter_in_row }
 
 with test_tabs
 
@@ -45,10 +45,7 @@ test "each field with an example takes it as the same sum, in any language" {
       ("Gift in dollars", "amount"),
       ("Dollars a month", "monthly"),
     ] {
-      if field == "Gift in dollars" {
-        tab.click(css("tbody tr:first-child .row-link"))
-        tab.click("Gifts and pledges")
-      }
+      if field == "Gift in dollars" { show_record(tab, supporter_in_row(1)) }
 
       enter(tab, field, "$900")
       shown = example(tab)

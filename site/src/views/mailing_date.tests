@@ -1,6 +1,8 @@
 import clock { FakeClock }
 import test_tabs { BrowserTab, css, open_blank_tab, open_tab, wait }
-import ../office { enter, february_first, load, mail_merge_lines, open_list, suggested }
+import ../office {
+  enter, february_first, load, mail_merge_lines, open_list, show_record, suggested,
+}
 import ../rules/files { small_download, small_file }
 
 with Clock = FakeClock { ms: february_first }, test_tabs
@@ -17,8 +19,7 @@ test "the mailing date is today at first, by the device's own calendar" {
   wait(48h)
   tab.reload()
   expect shown(tab) == "2027-01-31"
-  tab.click("Ben Cho")
-  tab.click("Gifts and pledges")
+  show_record(tab, "Ben Cho")
   expect tab.texts(css(".gifts p")) == ["$1,000 on Oct 5, 2026"]
 }
 

@@ -1,38 +1,32 @@
-import test_tabs { BrowserTab, css, open_tab, wait }
+import test_tabs { css, open_tab, wait }
 import ../office {
-  at_first, enter, mail_merge_lines, open_behind, open_campaign, open_office, small_campaign,
-  suggested,
+  at_first, enter, mail_merge_lines, open_behind, open_campaign, open_office, show_record,
+  small_campaign, suggested, with_every_field,
 }
 import ../rules/campaign
-import ../rules/clause { Clause }
 import ../rules/model { expected_lines }
 import ../rules/presets { Preset }
 import ../rules/random_campaigns { random_campaign }
 
 with test_tabs
 
-// Returns the lines of a new download, without its headings.
-fn downloaded(tab: BrowserTab) -> List<Text> { mail_merge_lines(tab)[1..] }
-
 test "the download has every letter, however the table is narrowed" {
   tab = open_office()
   tab.click(css(".band:first-child"))
-  tab.click("Download for mail merge")
-  expect tab.downloads()[0].body.starts_with("\u{feff}")
-  expect tab.downloads()[0].text().lines() == [
+  expect mail_merge_lines(tab) == [
     "Name,Amount 1,Amount 2,Amount 3,Room left,Limit",
     "Maya Okafor,150,250,350,419.50,1000.00",
     "Noor Haddad,10,15,20,1000.00,1000.00",
     "Olga Park,25,50,100,940.00,1000.00",
     "Ravi Gill,50,75,100,120.00,1000.00",
   ]
+  expect tab.downloads()[0].body.starts_with("\u{feff}")
 }
 
 test "a limit that's typed but not entered still counts in the download" {
   tab = open_office()
   tab.type("Contribution limit", "15")
-  tab.click("Download for mail merge")
-  expect tab.downloads()[0].text().lines()[1..] == ["Noor Haddad,10,15,,15.00,15.00"]
+  expect mail_merge_lines(tab)[1..] == ["Noor Haddad,10,15,,15.00,15.00"]
   expect tab.is_visible("The file has 1 letter, under a limit of $15.")
 }
 
@@ -56,11 +50,7 @@ test "a limit of $500 that's refused doesn't give a file under the old limit" {
 
 test "there's no file until every number in the rules has been accepted" {
   set_time_limit(120s)
-  var chosen = small_campaign()
-  chosen.plan.clauses += [
-    Clause { id: 4, action: :start_at(40), audience: :lapsed(180) },
-    Clause { id: 5, action: :scale(50), audience: :major(250) },
-  ]
+  chosen = with_every_field()
   tab = open_campaign(chosen)
   fields: List<Text> = [
     "Contribution limit", "Days in clause 1", "First percent in clause 3",
@@ -85,7 +75,7 @@ test "there's no file until every number in the rules has been accepted" {
 
     enter(tab, field, accepted)
     expect tab.downloads().size == files
-    expect downloaded(tab) == expected_lines(chosen)
+    expect mail_merge_lines(tab)[1..] == expected_lines(chosen)
 
     // Only ten downloads may begin in 1.2 seconds.
     wait(200ms)
@@ -114,7 +104,7 @@ test "all 240 supporters' letters agree with the plain model, under each preset"
     tab.click("Presets")
     tab.click(preset.label)
     chosen.plan.clauses = preset.clauses()
-    lines = downloaded(tab)
+    lines = mail_merge_lines(tab)[1..]
     expect lines.size > 50 and lines == expected_lines(chosen)
   }
 }
@@ -125,7 +115,12 @@ test "the download and the table agree with the plain model, on random campaigns
   for seed in 0..12 {
     chosen = random_campaign(seed)
     tab = open_campaign(chosen)
-    lines = if tab.is_disabled("Download for mail merge") { List<Text>() } else { downloaded(tab) }
+    lines = if tab.is_disabled("Download for mail merge") {
+      List<Text>()
+    } else {
+      mail_merge_lines(tab)[1..]
+    }
+
     expect lines == expected_lines(chosen)
 
     shown = suggested(tab).filter(text => text != "No letter")
@@ -138,21 +133,20 @@ test "the download and the table agree with the plain model, on random campaigns
 test "each download has the latest refund, pledge, gift or Undo" {
   set_time_limit(120s)
   tab = open_office()
-  expect downloaded(tab).last() == "Ravi Gill,50,75,100,120.00,1000.00"
+  expect mail_merge_lines(tab).last() == "Ravi Gill,50,75,100,120.00,1000.00"
   for (field, typed, last_line) in [
     ("Refund of gift 1", "680", "Ravi Gill,100,200,350,800.00,1000.00"),
     ("Dollars a month", "100", "Ravi Gill,100,150,200,200.00,1000.00"),
     ("Gift in dollars", "5", "Olga Park,25,50,100,940.00,1000.00"),
   ] {
-    tab.click("Ravi Gill")
-    tab.click("Gifts and pledges")
+    show_record(tab, "Ravi Gill")
     enter(tab, field, typed)
     tab.click("Close")
-    expect downloaded(tab).last() == last_line
+    expect mail_merge_lines(tab).last() == last_line
   }
 
   tab.click("Undo")
-  expect downloaded(tab).last() == "Ravi Gill,100,150,200,200.00,1000.00"
+  expect mail_merge_lines(tab).last() == "Ravi Gill,100,150,200,200.00,1000.00"
 }
 
 test "a limit that was lowered in another tab counts in the download" {
@@ -161,14 +155,14 @@ test "a limit that was lowered in another tab counts in the download" {
   first.hide()
   enter(second, "Contribution limit", "15")
   first.show()
-  expect downloaded(first) == ["Noor Haddad,10,15,,15.00,15.00"]
+  expect mail_merge_lines(first)[1..] == ["Noor Haddad,10,15,,15.00,15.00"]
 }
 
 test "a lower limit that this tab missed counts in the download" {
   var newer = small_campaign()
   newer.plan.limit = 15
   tab = open_behind(newer)
-  expect downloaded(tab) == ["Noor Haddad,10,15,,15.00,15.00"]
+  expect mail_merge_lines(tab)[1..] == ["Noor Haddad,10,15,,15.00,15.00"]
   expect tab.is_visible("The file has 1 letter, under a limit of $15.")
 }
 
@@ -177,5 +171,5 @@ test "a lower limit that couldn't be saved still counts in the download" {
   tab.set_storage_full(true)
   enter(tab, "Contribution limit", "15")
   enter(tab, "Smallest amount to ask for, in dollars", "12")
-  expect downloaded(tab) == ["Noor Haddad,12,15,,15.00,15.00"]
+  expect mail_merge_lines(tab)[1..] == ["Noor Haddad,12,15,,15.00,15.00"]
 }

@@ -2,14 +2,13 @@ import clock { FakeClock }
 import random
 import test_tabs { BrowserTab, css, open_tab, wait }
 import ../office {
-  at_first, enter, mail_merge_lines, february_first, load, open_behind, open_list, open_office,
+  at_first, enter, february_first, load, mail_merge_lines, open_behind, open_list, open_office,
   small_campaign, suggested,
 }
 import ../rules/files {
-  long_file, misheaded_file, refunded_file, small_download, small_file, spoiled_file,
+  loaded, long_file, misheaded_file, refunded_file, small_download, small_file, spoiled_file,
 }
 import ../rules/random_lists { expected_letters, random_date, random_file, random_records }
-import ../rules/roster { loaded }
 
 with Clock = FakeClock { ms: february_first }, test_tabs
 
@@ -140,8 +139,7 @@ fn ignored(tab: BrowserTab) -> List<Text> { tab.texts(css(".ignored li")) }
 
 test "ignored columns are named with the list, after a reload and after Undo" {
   set_time_limit(120s)
-  tab = open_tab("/")
-  load(tab, misheaded_file)
+  tab = open_list(misheaded_file)
   for _ in 0..2 {
     expect ignored(tab) == ["“Monthly pledge”", "“Payments remaining”"]
     expect tab.is_visible("These columns were ignored. Nothing in them counts toward the limit.")
@@ -159,8 +157,7 @@ test "ignored columns are named with the list, after a reload and after Undo" {
 }
 
 test "a column with no heading is named if it holds anything, for as long as its list lasts" {
-  tab = open_tab("/")
-  load(tab, "ID,Name,,Date,Amount,Notes,\nA1,Al Bo,x,2026-12-01,500,,")
+  tab = open_list("ID,Name,,Date,Amount,Notes,\nA1,Al Bo,x,2026-12-01,500,,")
   expect ignored(tab) == ["column 3", "“Notes”"]
   load(tab, misheaded_file.replace("500", "lots"))
   expect listed(tab).size == 1 and ignored(tab) == ["column 3", "“Notes”"]
@@ -174,8 +171,7 @@ test "a column with no heading is named if it holds anything, for as long as its
 }
 
 test "one ignored column is told of in the singular, and two shared names in the plural" {
-  tab = open_tab("/")
-  load(tab, "ID,Name,Date,Amount,Notes\n1,Al Bo,,,x\n2,Al Bo,,,\n3,Cy Dole,,,\n4,Cy Dole,,,")
+  tab = open_list("ID,Name,Date,Amount,Notes\n1,Al Bo,,,x\n2,Al Bo,,,\n3,Cy Dole,,,\n4,Cy Dole,,,")
   expect tab.is_visible("This column was ignored. Nothing in it counts toward the limit.")
   expect ignored(tab) == ["“Notes”"]
   expect tab.has_text(css(".shared p"), "Different IDs share these names.")
@@ -187,8 +183,7 @@ const last_century = 928_238_400_000
 
 test "a device whose date is in 1999 loads nothing, and says why"
     with Clock = FakeClock { ms: last_century } {
-  tab = open_tab("/")
-  load(tab, refunded_file)
+  tab = open_list(refunded_file)
   expect tab.is_visible("This device's date isn't from 2000 to 2099, so nothing was changed.")
   expect tab.texts(css(".summary small"))[0] == "of 240" and books(tab) == ""
 }
@@ -219,8 +214,7 @@ test "the page says that the list couldn't be saved, for as long as it isn't" {
 
 test "the largest file is loaded and saved, and one more gift is too many" {
   set_time_limit(240s)
-  tab = open_tab("/")
-  load(tab, long_file(20_000, ids: 5000))
+  tab = open_list(long_file(20_000, ids: 5000))
   letters = List.filled_by(5000, at => "Supporter {at},25,35,75,1400.00,1500.00,S{at},")
   expect mail_merge_lines(tab)[1..] == letters
   tab.reload()

@@ -2,33 +2,29 @@
 // which decides when a field is left.
 import json
 import test_tabs { BrowserTab, css, wait }
-import ../office { enter, in_chromium, mail_merge_lines, open_campaign, small_campaign, suggested }
-import ../rules/files { refunded_file }
-import ../rules/roster { loaded }
+import ../office {
+  enter, in_chromium, mail_merge_lines, open_campaign, show_record, small_campaign, suggested,
+}
+import ../rules/files { loaded, refunded_file }
 
 with test_tabs
 
 const refund = "Refund of gift 1"
 
-fn open_eve() -> BrowserTab { in_chromium(open_campaign(loaded(refunded_file))) }
+fn open_refunded() -> BrowserTab { in_chromium(open_campaign(loaded(refunded_file))) }
 
-fn open_record(tab: BrowserTab) {
-  tab.click("Eve Long")
-  tab.click("Gifts and pledges")
-}
-
-fn room(tab: BrowserTab) -> Text { tab.texts(css(".supporters tbody td"))[3] }
+fn room_in_table(tab: BrowserTab) -> Text { tab.texts(css(".supporters tbody td"))[3] }
 
 test "a blank refund counts as 0, as one step, unless it's abandoned with Escape" {
   set_time_limit(120s)
-  tab = open_eve()
+  tab = open_refunded()
   for blank in ["", "  "] {
-    open_record(tab)
+    show_record(tab, "Eve Long")
     tab.type(refund, blank)
     tab.press("escape")
-    expect room(tab) == "$1,100"
+    expect room_in_table(tab) == "$1,100"
 
-    open_record(tab)
+    show_record(tab, "Eve Long")
     tab.type(refund, blank)
     tab.click("Close")
     expect tab.texts(css(".books dd"))[3] == "$0"
@@ -71,7 +67,7 @@ fn save_elsewhere(tab: BrowserTab, file: Str) {
 fn start_again(tab: BrowserTab) {
   save_elsewhere(tab, refunded_file)
   tab.reload()
-  open_record(tab)
+  show_record(tab, "Eve Long")
 }
 
 fn notices(tab: BrowserTab) -> List<Text> {
@@ -80,15 +76,15 @@ fn notices(tab: BrowserTab) -> List<Text> {
 
 test "a refund that's typed either counts or brings a notice, however it's left" {
   set_time_limit(300s)
-  tab = open_eve()
+  tab = open_refunded()
   var faults = List<Text>()
   for (typed, room_if_counted) in [("600", "$700"), ("", "$100"), ("$600", ""), ("1401", "")] {
     for exit in Exit.all.filter(it => it != :escape) {
       start_again(tab)
       tab.type(refund, typed)
       leave(tab, exit)
-      is_counted = room(tab) == room_if_counted and notices(tab) == []
-      is_told = room(tab) == "$1,100" and notices(tab) != []
+      is_counted = room_in_table(tab) == room_if_counted and notices(tab) == []
+      is_told = room_in_table(tab) == "$1,100" and notices(tab) != []
       if not is_counted and not is_told { faults.push("“{typed}” at {exit.name}") }
     }
   }
@@ -111,8 +107,8 @@ fn refusals(tab: BrowserTab) -> List<Text> { tab.texts(css("dialog .refusal")) }
 
 test "a refused gift is explained, and one that wasn't added is quoted" {
   set_time_limit(120s)
-  tab = open_eve()
-  open_record(tab)
+  tab = open_refunded()
+  show_record(tab, "Eve Long")
   enter(tab, gift, "$900")
   expect refusals(tab)
     == ["Enter an amount such as 25, without the $. It may be from one cent to a million dollars."]
@@ -120,14 +116,14 @@ test "a refused gift is explained, and one that wasn't added is quoted" {
   expect toasts(tab) == ["The gift “$900” for Eve Long wasn't added."]
 
   wait(1m)
-  open_record(tab)
+  show_record(tab, "Eve Long")
   tab.type(monthly, "100")
   tab.press("escape")
   expect toasts(tab) == ["The monthly pledge “100” for Eve Long wasn't added."]
-  expect room(tab) == "$1,100"
+  expect room_in_table(tab) == "$1,100"
 
   wait(1m)
-  open_record(tab)
+  show_record(tab, "Eve Long")
   tab.type("Date", "2026-12-01")
   enter(tab, gift, "900")
   tab.click("Close")
@@ -137,7 +133,7 @@ test "a refused gift is explained, and one that wasn't added is quoted" {
 
 test "a gift or a pledge that's typed is quoted once when it's dropped, and is never added" {
   set_time_limit(300s)
-  tab = open_eve()
+  tab = open_refunded()
   var faults = List<Text>()
   for typed in ["900", "$900"] {
     for exit in Exit.all {
@@ -153,7 +149,7 @@ test "a gift or a pledge that's typed is quoted once when it's dropped, and is n
       }
 
       is_told = toasts(tab).sorted() == [not_added(gift, typed), not_added(monthly, "1{typed}")]
-      if not is_told or room(tab) != "$1,100" { faults.push("“{typed}” at {exit.name}") }
+      if not is_told or room_in_table(tab) != "$1,100" { faults.push("“{typed}” at {exit.name}") }
     }
   }
 
@@ -162,7 +158,7 @@ test "a gift or a pledge that's typed is quoted once when it's dropped, and is n
 
 test "typing in a form outlasts another change in the sheet, and an emptied form drops nothing" {
   set_time_limit(120s)
-  tab = open_eve()
+  tab = open_refunded()
   for field in [gift, monthly] {
     for typed in ["900", "$900"] {
       start_again(tab)
@@ -178,7 +174,7 @@ test "typing in a form outlasts another change in the sheet, and an emptied form
 
 test "a gift or a pledge that another tab's change keeps out is quoted" {
   set_time_limit(120s)
-  tab = open_eve()
+  tab = open_refunded()
   newer = json.encode(loaded(refunded_file.replace("1000", "900")))
   for field in [gift, monthly] {
     start_again(tab)
@@ -190,7 +186,7 @@ test "a gift or a pledge that another tab's change keeps out is quoted" {
 
 test "each field of the forms says what it takes, for just as long as it's refused" {
   set_time_limit(120s)
-  tab = open_eve()
+  tab = open_refunded()
   for (name, field, accepted, refused, words) in [
     ("Eve Long", gift, "0.01", ["$900", "0", "1000000.01"], "without the $"),
     ("Eve Long", monthly, "1,000,000", ["$5", "1.005", "lots"], "without the $"),
@@ -206,8 +202,7 @@ test "each field of the forms says what it takes, for just as long as it's refus
   ] {
     if name == "Olga Park" { tab.store(:local, "campaign", json.encode(small_campaign())) }
     tab.reload()
-    tab.click(name)
-    tab.click("Gifts and pledges")
+    show_record(tab, name)
     for typed in refused {
       enter(tab, field, typed)
       expect refusals(tab).size == 1 and refusals(tab)[0].contains(words)
@@ -220,18 +215,18 @@ test "each field of the forms says what it takes, for just as long as it's refus
 // README.md gives this as a limit.
 test "a refund whose text is put back stands, though a notice says that it wasn't entered" {
   set_time_limit(120s)
-  tab = open_eve()
-  open_record(tab)
+  tab = open_refunded()
+  show_record(tab, "Eve Long")
   tab.focus(refund)
   for key in ["end", "5", "backspace"] { tab.press(key) }
   tab.click("Close")
   expect toasts(tab) == ["The refund “1000.00” for Eve Long wasn't entered."]
-  expect room(tab) == "$1,100"
+  expect room_in_table(tab) == "$1,100"
 }
 
 test "a refund that a finger pushes away is quoted, or called blank" {
   set_time_limit(120s)
-  tab = open_eve()
+  tab = open_refunded()
   for (typed, notice) in [
     ("600", "The refund “600” for Eve Long wasn't entered."),
     ("", "The blank refund for Eve Long wasn't entered."),
@@ -239,17 +234,18 @@ test "a refund that a finger pushes away is quoted, or called blank" {
     start_again(tab)
     tab.type(refund, typed)
     leave(tab, :swipe)
-    expect toasts(tab) == [notice] and room(tab) == "$1,100"
+    expect toasts(tab) == [notice] and room_in_table(tab) == "$1,100"
   }
 }
 
 test "a refused refund and a dropped gift each bring one notice" {
   set_time_limit(120s)
-  tab = open_eve()
-  open_record(tab)
+  tab = open_refunded()
+  show_record(tab, "Eve Long")
   tab.type(refund, "$600")
   tab.type(gift, "5")
   leave(tab, :close)
   expect notices(tab).size == 2 and notices(tab).count(text => text.contains(refund)) == 1
-  expect toasts(tab) == ["The gift “5” for Eve Long wasn't added."] and room(tab) == "$1,100"
+  expect toasts(tab) == ["The gift “5” for Eve Long wasn't added."]
+    and room_in_table(tab) == "$1,100"
 }
