@@ -1,7 +1,10 @@
+import json
 import test_tabs { becomes_true, css, open_tab }
 import ./office {
-  at_first, enter, load, mail_merge_lines, open_list, open_office, show_record, suggested,
+  at_first, enter, load, mail_merge_lines, open_list, open_office, show_record, small_campaign,
+  suggested,
 }
+import ./rules/clause { Clause }
 import ./rules/files { small_file, spoiled_file }
 
 with test_tabs
@@ -121,4 +124,47 @@ test "the suggested amounts sort by the largest, and those with no letter go las
   tab.click("Suggested")
   expect suggested(tab)
     == ["$10 $15 $20", "$25 $50 $100", "$50 $75 $100", "$150 $250 $350", "No letter", "No letter"]
+}
+
+test "a double click on any Remove button does what one click does" {
+  set_time_limit(180s)
+  for (button, is_in_sheet) in [
+    ("Remove clause 1", false),
+    ("Remove clause 2", false),
+    ("Remove: $10", false),
+    ("Remove pledge 1", true),
+    ("Remove gift 1", true),
+    ("Remove gift 3", true),
+  ] {
+    tab = open_office()
+    if is_in_sheet { show_record(tab, "Maya Okafor") }
+
+    tab.click(button)
+    after_one = tab.stored(:local, "campaign")
+    undo = if is_in_sheet { css("dialog [aria-label=Undo]") } else { "Undo" }
+    tab.click(undo)
+    expect tab.stored(:local, "campaign") != after_one
+    tab.double_click(button)
+    expect tab.stored(:local, "campaign") == after_one
+    tab.close()
+  }
+}
+
+test "an entry and the press that leaves its field both count, by mouse or by finger" {
+  set_time_limit(120s)
+  tab = open_office()
+  tab.type("Days in clause 1", "6")
+  tab.click("Use clause 1")
+  tab.type("First percent in clause 3", "60")
+  tab.tap("Use clause 3")
+  show_record(tab, "Maya Okafor")
+  tab.type("Refund of gift 1", "0")
+  tab.tap("Remove pledge 1")
+
+  var both = small_campaign()
+  both.plan.clauses[0] = Clause { id: 0, action: :skip, audience: :recent(6), is_on: false }
+  both.plan.clauses[2] = Clause { id: 2, action: :spread([60, 100, 200]), is_on: false }
+  both.supporters[0].gifts[0].refunded = 0
+  _ = both.supporters[0].pledges.remove(0)
+  expect tab.stored(:local, "campaign") == json.encode(both)
 }

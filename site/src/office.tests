@@ -118,3 +118,8 @@ pub fn suggested(tab: BrowserTab) -> List<Text> { tab.texts(css(".supporters .am
 pub const at_first: List<Text> = [
   "$150 $250 $350", "$10 $15 $20", "$25 $50 $100", "No letter", "No letter", "$50 $75 $100",
 ]
+
+// The friendly figures that are listed.
+pub fn chips(tab: BrowserTab) -> List<Text> {
+  tab.texts(css(".figures .chip")).map(text => Text(text.replace("×", "").trim()))
+}

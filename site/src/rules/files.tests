@@ -54,3 +54,6 @@ pub const refunded_file = "ID,Name,Date,Amount,Refunded\nE5,Eve Long,2026-12-01,
 
 // Cy is a recent giver until 2027-02-01, and Dee has never given.
 pub const two_supporters = "ID,Name,Date,Amount\nC3,Cy Dole,2027-01-18,40\nD4,Dee Park,,\n"
+
+// A good file, to load over another.
+pub const other_file = "ID,Name,Date,Amount\nF6,Flo Marsh,2027-01-01,50"

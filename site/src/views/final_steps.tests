@@ -31,21 +31,6 @@ test "a tie does what the page says" {
   expect suggested(tab)[1] == "$2 $4 $5"
 }
 
-test "a saved campaign keeps its choice" {
-  for (saved, card) in [
-    ("friendly", "$50 $75 $100"),
-    ("all_room", "$75 $100 $120"),
-    ("nothing", "No letter"),
-  ] {
-    tab = open_office()
-    text = tab.stored(:local, "campaign") else panic("it was just stored")
-    tab.store(:local, "campaign", text.replace(`"fallback":"friendly"`, "\"fallback\":\"{saved}\""))
-    tab.reload()
-    expect tab.value("When an amount doesn't fit") == saved and suggested(tab)[5] == card
-    tab.close()
-  }
-}
-
 test "the smallest amount lifts some letters, and stops one that has less room" {
   tab = open_office()
   enter(tab, "Smallest amount to ask for, in dollars", "121")

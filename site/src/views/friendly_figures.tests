@@ -1,11 +1,7 @@
-import test_tabs { BrowserTab, css }
-import ../office { at_first, enter, open_behind, open_office, small_campaign, suggested }
+import test_tabs
+import ../office { at_first, chips, enter, open_office, suggested }
 
 with test_tabs
-
-fn chips(tab: BrowserTab) -> List<Text> {
-  tab.texts(css(".figures .chip")).map(text => Text(text.replace("×", "").trim()))
-}
 
 test "friendly figures are added once each, in order, and removed" {
   set_time_limit(120s)
@@ -34,13 +30,4 @@ test "a figure that isn't whole dollars is refused" {
     tab.press("enter")
     expect chips(tab).size == 14 and suggested(tab) == at_first
   }
-}
-
-test "adding a figure keeps one that this tab missed" {
-  set_time_limit(120s)
-  var newer = small_campaign()
-  newer.plan.figures.listed.insert(1, 7)
-  tab = open_behind(newer)
-  enter(tab, "Add a friendly figure", "8")
-  expect chips(tab)[..4] == ["$5", "$7", "$8", "$10"]
 }

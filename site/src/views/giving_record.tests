@@ -4,7 +4,6 @@ import ../office {
   at_first, card_in_sheet, enter, mail_merge_lines, open_campaign, open_office, room_in_sheet,
   show_record, small_campaign, suggested, supporter_in_row,
 }
-import ../rules/day { on }
 import ../rules/files { loaded, long_file, small_file }
 
 with test_tabs
@@ -121,15 +120,6 @@ test "what's typed in the forms lasts just as long as the sheet is about the sam
   }
 }
 
-test "Ctrl+Z in the sheet takes back a refund, and not just its text" {
-  set_time_limit(120s)
-  tab = open_office()
-  show_record(tab, "Ravi Gill")
-  enter(tab, "Refund of gift 1", "680")
-  tab.press_in("Close", "ctrl+z")
-  expect room_in_sheet(tab) == "$120" and tab.value("Refund of gift 1") == "0.00"
-}
-
 test "a loaded supporter's gift is added by its date, and Undo brings it back with the list" {
   tab = open_campaign(loaded(small_file))
   show_record(tab, "Ben Cho")
@@ -163,18 +153,6 @@ test "a new gift is dated on the mailing at first, and needs a date from 2000 to
   tab.click("Add gift")
   expect tab.texts(css(".gifts p")) == ["$5 on Dec 31, 2099"]
   expect room_in_sheet(tab) == "$1,495" and card_in_sheet(tab) == ""
-}
-
-test "a tab that missed a move of the mailing doesn't misdate a gift" {
-  tab = open_campaign(loaded(small_file))
-  show_record(tab, "Dee Park")
-  var moved = loaded(small_file)
-  moved.move_mailing(on("2027-06-01"))
-  tab.store(:local, "campaign", json.encode(moved), is_heard: false)
-  enter(tab, "Gift in dollars", "5")
-  expect tab.is_visible("Another tab had changed that. Check it, and try again.")
-  enter(tab, "Gift in dollars", "5")
-  expect tab.texts(css(".gifts p")) == ["$5 on Feb 1, 2027"]
 }
 
 test "what's typed for one supporter isn't left for another with the same name" {

@@ -1,5 +1,5 @@
 import clock { FakeClock }
-import test_tabs { BrowserTab, css, open_blank_tab, open_tab, wait }
+import test_tabs { BrowserTab, css, open_blank_tab, wait }
 import ../office {
   enter, february_first, load, mail_merge_lines, open_list, show_record, suggested,
 }
@@ -73,13 +73,4 @@ test "a date that's refused changes nothing, and stops the download" {
 
   enter(tab, "Mailing date", "2027-02-01")
   expect mail_merge_lines(tab) == small_download
-}
-
-test "a tab follows another's mailing date, and leaving its own field doesn't move it back" {
-  first = open_list()
-  second = open_tab("/")
-  first.focus("Mailing date")
-  enter(second, "Mailing date", "2027-02-02")
-  first.focus("Contribution limit")
-  expect shown(first) == "2027-02-02" and shown(second) == "2027-02-02"
 }

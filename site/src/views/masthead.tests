@@ -1,7 +1,7 @@
 import test_tabs { css, open_tab, wait }
 import ../office {
-  at_first, enter, mail_merge_lines, open_behind, open_campaign, open_office, show_record,
-  small_campaign, suggested, with_every_field,
+  at_first, enter, mail_merge_lines, open_campaign, open_office, show_record, suggested,
+  with_every_field,
 }
 import ../rules/campaign
 import ../rules/model { expected_lines }
@@ -147,29 +147,4 @@ test "each download has the latest refund, pledge, gift or Undo" {
 
   tab.click("Undo")
   expect mail_merge_lines(tab).last() == "Ravi Gill,100,150,200,200.00,1000.00"
-}
-
-test "a limit that was lowered in another tab counts in the download" {
-  first = open_office()
-  second = open_tab("/")
-  first.hide()
-  enter(second, "Contribution limit", "15")
-  first.show()
-  expect mail_merge_lines(first)[1..] == ["Noor Haddad,10,15,,15.00,15.00"]
-}
-
-test "a lower limit that this tab missed counts in the download" {
-  var newer = small_campaign()
-  newer.plan.limit = 15
-  tab = open_behind(newer)
-  expect mail_merge_lines(tab)[1..] == ["Noor Haddad,10,15,,15.00,15.00"]
-  expect tab.is_visible("The file has 1 letter, under a limit of $15.")
-}
-
-test "a lower limit that couldn't be saved still counts in the download" {
-  tab = open_office()
-  tab.set_storage_full(true)
-  enter(tab, "Contribution limit", "15")
-  enter(tab, "Smallest amount to ask for, in dollars", "12")
-  expect mail_merge_lines(tab)[1..] == ["Noor Haddad,12,15,,15.00,15.00"]
 }

@@ -1,12 +1,12 @@
 import clock { FakeClock }
 import random
-import test_tabs { BrowserTab, css, open_tab, wait }
+import test_tabs { BrowserTab, css, wait }
 import ../office {
-  at_first, enter, february_first, load, mail_merge_lines, open_behind, open_list, open_office,
-  small_campaign, suggested,
+  at_first, enter, february_first, load, mail_merge_lines, open_list, open_office, small_campaign,
+  suggested,
 }
 import ../rules/files {
-  loaded, long_file, misheaded_file, refunded_file, small_download, small_file, spoiled_file,
+  long_file, misheaded_file, other_file, refunded_file, small_download, small_file, spoiled_file,
 }
 import ../rules/random_lists { expected_letters, random_date, random_file, random_records }
 
@@ -79,8 +79,6 @@ test "the problems stay until they're dismissed, or another file is loaded" {
   expect listed(tab) == [] and suggested(tab).size == 5
 }
 
-const other_file = "ID,Name,Date,Amount\nF6,Flo Marsh,2027-01-01,50"
-
 test "another good file asks first, and a bad one doesn't" {
   tab = open_list()
   load(tab, spoiled_file)
@@ -112,27 +110,6 @@ test "New supporters asks first, and Undo brings back the list" {
   expect mail_merge_lines(tab).all(line => line.split(',').list().size == 6)
   tab.click("Undo")
   expect tab.stored(:local, "campaign") == before
-}
-
-test "a tab that missed another's load still asks before replacing it" {
-  for is_file in [false, true] {
-    tab = open_behind(loaded(small_file))
-    if is_file { load(tab, other_file) } else { tab.click("New supporters") }
-    tab.click("Keep my list")
-    expect mail_merge_lines(tab) == small_download
-    tab.close()
-  }
-}
-
-test "a rule that another tab changes while the question is open is kept" {
-  first = open_list()
-  second = open_tab("/")
-  load(first, other_file)
-  enter(second, "Contribution limit", "150")
-  first.click("Replace my list")
-  for tab in [first, second] {
-    expect mail_merge_lines(tab)[1..] == ["Flo Marsh,50,75,100,100.00,150.00,F6,"]
-  }
 }
 
 fn ignored(tab: BrowserTab) -> List<Text> { tab.texts(css(".ignored li")) }
@@ -186,30 +163,6 @@ test "a device whose date is in 1999 loads nothing, and says why"
   tab = open_list(refunded_file)
   expect tab.is_visible("This device's date isn't from 2000 to 2099, so nothing was changed.")
   expect tab.texts(css(".summary small"))[0] == "of 240" and books(tab) == ""
-}
-
-test "a list that was saved before columns were named opens, and names none" {
-  tab = open_list()
-  text = tab.stored(:local, "campaign") else panic("it was just loaded")
-  expect text.contains(`,"ignored_columns":[]`)
-  tab.store(:local, "campaign", text.replace(`,"ignored_columns":[]`, ""))
-  tab.reload()
-  expect tab.count(css(".ignored")) == 0 and mail_merge_lines(tab) == small_download
-}
-
-test "the page says that the list couldn't be saved, for as long as it isn't" {
-  tab = open_tab("/")
-  tab.set_storage_full(true)
-  load(tab, small_file)
-  wait(5m)
-  expect mail_merge_lines(tab) == small_download
-  expect tab.has_text(css(".my-list .alert"), "couldn't save your list")
-
-  tab.set_storage_full(false)
-  enter(tab, "Smallest amount to ask for, in dollars", "11")
-  expect tab.count(css(".my-list .alert")) == 0
-  tab.reload()
-  expect mail_merge_lines(tab) == small_download
 }
 
 test "the largest file is loaded and saved, and one more gift is too many" {

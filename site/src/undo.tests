@@ -1,14 +1,71 @@
-// The keys for Undo and Redo. These run in Chromium, which has an undo of its own for typing, and
-// keeps one history for all the fields on a page.
+// Undo and Redo, by button and by key. The tests about typing run in Chromium, which has an undo of
+// its own for that, and keeps one history for all the fields on a page.
 import clock { FakeClock }
 import random { Rng }
 import test_tabs { BrowserTab, css, open_tab, wait }
-import ../office {
-  enter, february_first, in_chromium, mail_merge_lines, open_list, show_record, suggested,
+import ./office {
+  at_first, enter, february_first, in_chromium, mail_merge_lines, open_list, open_office,
+  room_in_sheet, show_record, suggested,
 }
-import ../rules/random_campaigns { one_of }
+import ./rules/random_campaigns { one_of }
 
 with Clock = FakeClock { ms: february_first }, test_tabs
+
+test "Undo and Redo go a change at a time, by button or by key" {
+  set_time_limit(120s)
+  tab = open_office()
+  expect tab.is_disabled("Undo") and tab.is_disabled("Redo")
+  enter(tab, "Contribution limit", "900.50")
+  tab.click("Presets")
+  tab.click("Blank page")
+  tab.click("Undo")
+  expect tab.count(css(".clause")) == 4 and tab.value("Contribution limit") == "900.50"
+  tab.press("ctrl+z")
+  expect suggested(tab) == at_first and tab.is_disabled("Undo")
+  tab.press("ctrl+shift+z")
+  expect tab.value("Contribution limit") == "900.50"
+  tab.click("Redo")
+  tab.reload()
+  expect tab.count(css(".clause")) == 0
+}
+
+test "a change that changes nothing isn't a step" {
+  tab = open_office()
+  enter(tab, "Contribution limit", "1,000")
+  expect tab.is_disabled("Undo")
+}
+
+test "the keys undo and redo a change wherever it was made" {
+  set_time_limit(120s)
+  for (button, is_in_sheet) in [
+    ("Use clause 1", false),
+    ("Remove clause 2", false),
+    ("New supporters", false),
+    ("Remove gift 1", true),
+    ("Remove pledge 1", true),
+  ] {
+    tab = open_office()
+    if is_in_sheet { show_record(tab, "Maya Okafor") }
+
+    before = tab.stored(:local, "campaign")
+    tab.click(button)
+    after = tab.stored(:local, "campaign")
+    tab.press("ctrl+z")
+    expect after != before and tab.stored(:local, "campaign") == before
+    tab.press("ctrl+shift+z")
+    expect tab.stored(:local, "campaign") == after
+    tab.close()
+  }
+}
+
+test "Ctrl+Z in the sheet takes back a refund, and not just its text" {
+  set_time_limit(120s)
+  tab = open_office()
+  show_record(tab, "Ravi Gill")
+  enter(tab, "Refund of gift 1", "680")
+  tab.press_in("Close", "ctrl+z")
+  expect room_in_sheet(tab) == "$120" and tab.value("Refund of gift 1") == "0.00"
+}
 
 const limit = "Contribution limit"
 const featured = "Featured amount, in dollars"
