@@ -1,8 +1,7 @@
 import json
 import test_tabs { becomes_true, css, open_tab }
 import ./office {
-  at_first, enter, load, mail_merge_lines, open_list, open_office, show_record, small_campaign,
-  suggested,
+  load, mail_merge_lines, open_list, open_office, show_record, small_campaign, suggested,
 }
 import ./rules/clause { Clause }
 import ./rules/files { small_file, spoiled_file }
@@ -22,46 +21,6 @@ test "every letter on the first screen has three amounts" {
   expect lines.size == 205 and lines.all(line => not line.contains(",,"))
   tab.type("Find a supporter", "Gus Lindqvist")
   expect becomes_true(2s, () => suggested(tab) == ["$350 $500 $750"])
-}
-
-test "the table shows each supporter's gifts, pledges, room and amounts" {
-  tab = open_office()
-  expect tab.texts(css(".supporters tbody td")).chunks(6).map(cells => cells.join(" | ")) == [
-    "Maya Okafor | $460.50 | $120 | $419.50 | $150 $250 $350 | Trimmed to fit",
-    "Noor Haddad | $0 | $0 | $1,000 | $10 $15 $20 | All three fit",
-    "Olga Park | $60 | $0 | $940 | $25 $50 $100 | All three fit",
-    "Pat Dunne | $0 | $1,100 | −$100 | No letter | Nothing fits",
-    "Quinn Ito | $40 | $0 | $960 | No letter | Skipped",
-    "Ravi Gill | $880 | $0 | $120 | $50 $75 $100 | Trimmed to fit",
-  ]
-}
-
-test "a lower limit takes amounts away, and is still there after a reload" {
-  tab = open_office()
-  enter(tab, "Contribution limit", "830.49")
-  expect suggested(tab)[0] == "$100 $150 $200" and suggested(tab)[5] == "No letter"
-  enter(tab, "Contribution limit", "830.50")
-  tab.reload()
-  expect suggested(tab)[0] == "$150 $200 $250"
-}
-
-test "a limit may have a comma" {
-  tab = open_office()
-  enter(tab, "Contribution limit", "2,100")
-  expect suggested(tab)[5] == "$350 $750 $1,000"
-}
-
-test "a limit that isn't an amount changes nothing" {
-  tab = open_office()
-  for typed in ["", "lots", "0", "-5", "12.3456", "1000001"] {
-    enter(tab, "Contribution limit", typed)
-    tab.press("tab")
-    expect suggested(tab) == at_first
-    expect tab.value("Contribution limit") == typed
-  }
-
-  tab.reload()
-  expect tab.value("Contribution limit") == "1000.00"
 }
 
 test "the page, its table and a sheet fit a phone and a small laptop" {
@@ -95,20 +54,6 @@ test "a loaded list, its problems and a sheet fit a phone and a small laptop" {
   }
 }
 
-test "the table is sorted, searched and filtered" {
-  set_time_limit(120s)
-  tab = open_office()
-  tab.click("Room left")
-  expect tab.texts(css(".row-link"))
-    == ["Pat Dunne", "Ravi Gill", "Maya Okafor", "Olga Park", "Quinn Ito", "Noor Haddad"]
-  tab.click("Filter by Outcome")
-  tab.click("Trimmed to fit")
-  tab.press("escape")
-  expect tab.texts(css(".row-link")) == ["Ravi Gill", "Maya Okafor"]
-  tab.type("Find a supporter", "oka")
-  expect becomes_true(2s, () => suggested(tab) == [at_first[0]])
-}
-
 test "clicking and typing at random never breaks the page" {
   set_time_limit(180s)
   open_office().run_random_steps(80)
@@ -117,13 +62,6 @@ test "clicking and typing at random never breaks the page" {
 test "clicking and typing at random never breaks a loaded list" {
   set_time_limit(180s)
   open_list().run_random_steps(80)
-}
-
-test "the suggested amounts sort by the largest, and those with no letter go last" {
-  tab = open_office()
-  tab.click("Suggested")
-  expect suggested(tab)
-    == ["$10 $15 $20", "$25 $50 $100", "$50 $75 $100", "$150 $250 $350", "No letter", "No letter"]
 }
 
 test "a double click on any Remove button does what one click does" {

@@ -123,3 +123,10 @@ pub const at_first: List<Text> = [
 pub fn chips(tab: BrowserTab) -> List<Text> {
   tab.texts(css(".figures .chip")).map(text => Text(text.replace("×", "").trim()))
 }
+
+// The totals of a loaded list.
+pub fn books(tab: BrowserTab) -> Text { tab.texts(css(".books div")).join(", ") }
+
+pub fn is_red(tab: BrowserTab, selector: Str) -> Bool {
+  tab.is_visible(css("{selector}:user-invalid"))
+}

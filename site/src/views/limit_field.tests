@@ -1,7 +1,55 @@
 import test_tabs { BrowserTab, css, open_blank_tab }
-import ../office { enter, in_chromium, show_record, supporter_in_row }
+import ../office {
+  at_first, enter, in_chromium, open_office, show_record, suggested, supporter_in_row,
+}
 
 with test_tabs
+
+test "a lower limit takes amounts away, and is still there after a reload" {
+  tab = open_office()
+  enter(tab, "Contribution limit", "830.49")
+  expect suggested(tab)[0] == "$100 $150 $200" and suggested(tab)[5] == "No letter"
+  enter(tab, "Contribution limit", "830.50")
+  tab.reload()
+  expect suggested(tab)[0] == "$150 $200 $250"
+}
+
+test "a limit may have a comma" {
+  tab = open_office()
+  enter(tab, "Contribution limit", "2,100")
+  expect suggested(tab)[5] == "$350 $750 $1,000"
+}
+
+test "a limit that isn't an amount changes nothing" {
+  tab = open_office()
+  for typed in ["", "lots", "0", "-5", "12.3456", "1000001"] {
+    enter(tab, "Contribution limit", typed)
+    tab.press("tab")
+    expect suggested(tab) == at_first
+    expect tab.value("Contribution limit") == typed
+  }
+
+  tab.reload()
+  expect tab.value("Contribution limit") == "1000.00"
+}
+
+test "a mistyped limit isn't guessed at, and the page says which limit it's using" {
+  set_time_limit(120s)
+  refusal = "Enter an amount such as 1500, without the $. The limit is still $1,000."
+  tab = open_office()
+  expect not tab.is_visible(refusal)
+  enter(tab, "Contribution limit", "12,50")
+  expect tab.is_visible(refusal) and suggested(tab) == at_first
+  enter(tab, "Contribution limit", "1,000")
+  expect not tab.is_visible(refusal)
+}
+
+test "a limit of $500 that's refused doesn't give a file under the old limit" {
+  tab = open_office()
+  tab.type("Contribution limit", "$500")
+  tab.click("Download for mail merge")
+  expect tab.downloads().is_empty()
+}
 
 fn open_in(language: Str) -> BrowserTab {
   tab = open_blank_tab(browser: language)

@@ -1,9 +1,10 @@
 import clock { FakeClock }
 import test_tabs { BrowserTab, css, open_blank_tab, wait }
 import ../office {
-  enter, february_first, load, mail_merge_lines, open_list, show_record, suggested,
+  enter, february_first, files_so_far, in_chromium, is_red, load, mail_merge_lines, open_list,
+  show_record, suggested,
 }
-import ../rules/files { small_download, small_file }
+import ../rules/files { small_download, small_file, two_supporters }
 
 with Clock = FakeClock { ms: february_first }, test_tabs
 
@@ -73,4 +74,15 @@ test "a date that's refused changes nothing, and stops the download" {
 
   enter(tab, "Mailing date", "2027-02-01")
   expect mail_merge_lines(tab) == small_download
+}
+
+test "a refused date stops the download, and mending it doesn't start one" {
+  set_time_limit(120s)
+  tab = in_chromium(open_list(two_supporters))
+  enter(tab, "Mailing date", "1999-12-31")
+  tab.click("Download for mail merge")
+  expect tab.value("Mailing date") == "1999-12-31" and is_red(tab, "[type=date]")
+  expect files_so_far(tab) == []
+  enter(tab, "Mailing date", "2027-02-01")
+  expect not is_red(tab, "[type=date]") and files_so_far(tab) == []
 }

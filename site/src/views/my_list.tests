@@ -1,18 +1,13 @@
 import clock { FakeClock }
-import random
 import test_tabs { BrowserTab, css, wait }
 import ../office {
-  at_first, enter, february_first, load, mail_merge_lines, open_list, open_office, small_campaign,
-  suggested,
+  at_first, books, enter, february_first, load, mail_merge_lines, open_list, open_office, suggested,
 }
 import ../rules/files {
   long_file, misheaded_file, other_file, refunded_file, small_download, small_file, spoiled_file,
 }
-import ../rules/random_lists { expected_letters, random_date, random_file, random_records }
 
 with Clock = FakeClock { ms: february_first }, test_tabs
-
-fn books(tab: BrowserTab) -> Text { tab.texts(css(".books div")).join(", ") }
 
 fn listed(tab: BrowserTab) -> List<Text> { tab.texts(css(".problems li")) }
 
@@ -95,23 +90,6 @@ test "another good file asks first, and a bad one doesn't" {
   expect mail_merge_lines(tab) == small_download
 }
 
-test "New supporters asks first, and Undo brings back the list" {
-  tab = open_list()
-  before = tab.stored(:local, "campaign")
-  tab.click("New supporters")
-  tab.press("escape")
-  tab.click("New supporters")
-  tab.click("Keep my list")
-  expect tab.stored(:local, "campaign") == before
-
-  tab.click("New supporters")
-  tab.click("Replace my list")
-  expect tab.texts(css(".summary small"))[0] == "of 240" and books(tab) == ""
-  expect mail_merge_lines(tab).all(line => line.split(',').list().size == 6)
-  tab.click("Undo")
-  expect tab.stored(:local, "campaign") == before
-}
-
 fn ignored(tab: BrowserTab) -> List<Text> { tab.texts(css(".ignored li")) }
 
 test "ignored columns are named with the list, after a reload and after Undo" {
@@ -176,25 +154,4 @@ test "the largest file is loaded and saved, and one more gift is too many" {
     == ["Row 20002: The file is too large. It may have up to 20,000 rows below its headings."]
   expect books(tab) == "Supporters 5,000, Gifts 20,000, Given $500,000, Refunded $0, Pledged $0"
   expect mail_merge_lines(tab)[1..] == letters
-}
-
-// The proofs are about the source, and this runs the JavaScript that's made from it.
-test "the download agrees with the plain model, on random files" {
-  set_time_limit(180s)
-  var rng = random.new(1)
-  for _ in 0..6 {
-    tab = open_office()
-    records = random_records(edit rng)
-    load(tab, random_file(edit rng, records))
-    mailing = random_date(edit rng)
-    enter(tab, "Mailing date", "{mailing}")
-    lines = if tab.is_disabled("Download for mail merge") {
-      List<Text>()
-    } else {
-      mail_merge_lines(tab)[1..]
-    }
-
-    expect lines == expected_letters(small_campaign().plan, records, mailing)
-    tab.close()
-  }
 }

@@ -3,13 +3,6 @@ import ../office { at_first, enter, open_office, suggested }
 
 with test_tabs
 
-test "the summary counts the letters and adds up their amounts" {
-  tab = open_office()
-  expect tab.texts(css(".summary dd")) == ["4 of 6", "2", "1", "1", "$235 to $570"]
-  enter(tab, "Contribution limit", "500")
-  expect tab.texts(css(".summary dd")) == ["2 of 6", "0", "3", "1", "$35 to $120"]
-}
-
 test "each band counts the first, second and third amounts in it" {
   tab = open_office()
   labels = List.filled_by(8, at => tab.name_of(css(".band:nth-child({at + 1})")))

@@ -1,7 +1,40 @@
-import test_tabs { BrowserTab, css, open_tab, wait }
-import ../office { enter, open_list }
+import test_tabs { BrowserTab, becomes_true, css, open_tab, wait }
+import ../office { at_first, enter, open_list, open_office, suggested }
 
 with test_tabs
+
+test "the table shows each supporter's gifts, pledges, room and amounts" {
+  tab = open_office()
+  expect tab.texts(css(".supporters tbody td")).chunks(6).map(cells => cells.join(" | ")) == [
+    "Maya Okafor | $460.50 | $120 | $419.50 | $150 $250 $350 | Trimmed to fit",
+    "Noor Haddad | $0 | $0 | $1,000 | $10 $15 $20 | All three fit",
+    "Olga Park | $60 | $0 | $940 | $25 $50 $100 | All three fit",
+    "Pat Dunne | $0 | $1,100 | −$100 | No letter | Nothing fits",
+    "Quinn Ito | $40 | $0 | $960 | No letter | Skipped",
+    "Ravi Gill | $880 | $0 | $120 | $50 $75 $100 | Trimmed to fit",
+  ]
+}
+
+test "the table is sorted, searched and filtered" {
+  set_time_limit(120s)
+  tab = open_office()
+  tab.click("Room left")
+  expect tab.texts(css(".row-link"))
+    == ["Pat Dunne", "Ravi Gill", "Maya Okafor", "Olga Park", "Quinn Ito", "Noor Haddad"]
+  tab.click("Filter by Outcome")
+  tab.click("Trimmed to fit")
+  tab.press("escape")
+  expect tab.texts(css(".row-link")) == ["Ravi Gill", "Maya Okafor"]
+  tab.type("Find a supporter", "oka")
+  expect becomes_true(2s, () => suggested(tab) == [at_first[0]])
+}
+
+test "the suggested amounts sort by the largest, and those with no letter go last" {
+  tab = open_office()
+  tab.click("Suggested")
+  expect suggested(tab)
+    == ["$10 $15 $20", "$25 $50 $100", "$50 $75 $100", "$150 $250 $350", "No letter", "No letter"]
+}
 
 // Which rows the list says that it's showing.
 fn showing(tab: BrowserTab) -> Text { tab.texts(css(".table-footer > :first-child"))[0] }

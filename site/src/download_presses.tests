@@ -1,12 +1,12 @@
-// When the page downloads a file. These run in Chromium, where Enter can send a form that the
-// simulated browser wouldn't.
+// When the page downloads a file. The tests of Enter run in Chromium, where it can send a form that
+// the simulated browser wouldn't.
 import clock { FakeClock }
 import random
 import test_tabs { BrowserTab, css, open_tab, wait }
 import time { Date }
 import ./office {
-  enter, february_first, files_so_far, in_chromium, load, open_campaign, open_list, show_record,
-  suggested, with_every_field,
+  enter, february_first, files_so_far, in_chromium, is_red, load, mail_merge_lines, open_campaign,
+  open_list, open_office, show_record, suggested, with_every_field,
 }
 import ./rules/campaign
 import ./rules/files { two_supporters }
@@ -23,8 +23,6 @@ const cy_letter = "Cy Dole,35,50,100,1460.00,1500.00,C3,"
 const dee_letter = "Dee Park,25,35,75,1500.00,1500.00,D4,"
 
 fn tells_of_a_file(tab: BrowserTab) -> Bool { tab.has_text(css("body"), "The file has") }
-
-fn is_red(tab: BrowserTab, field: Str) -> Bool { tab.is_visible(css("{field}:user-invalid")) }
 
 test "Enter sets the mailing date as one step, and gives no file" {
   set_time_limit(120s)
@@ -58,17 +56,6 @@ test "Enter on Download gives one file, for a date that was typed but not entere
   tab.type("Mailing date", "2027-02-02")
   tab.press_in(download, "enter")
   expect files_so_far(tab) == [[headings, cy_letter, dee_letter]]
-}
-
-test "a refused date stops the download, and mending it doesn't start one" {
-  set_time_limit(120s)
-  tab = in_chromium(open_list(two_supporters))
-  enter(tab, "Mailing date", "1999-12-31")
-  tab.click(download)
-  expect tab.value("Mailing date") == "1999-12-31" and is_red(tab, "[type=date]")
-  expect files_so_far(tab) == []
-  enter(tab, "Mailing date", "2027-02-01")
-  expect not is_red(tab, "[type=date]") and files_so_far(tab) == []
 }
 
 test "Enter in the mailing date keeps the focus there while a number is refused" {
@@ -234,4 +221,44 @@ test "each button gives its own file once, however it's pressed" {
     names += ["suggested-amounts.csv", "example-supporters.csv"]
     expect tab.downloads().map(file => file.name) == names
   }
+}
+
+test "there's no file until every number in the rules has been accepted" {
+  set_time_limit(120s)
+  chosen = with_every_field()
+  tab = open_campaign(chosen)
+  fields: List<Text> = [
+    "Contribution limit", "Days in clause 1", "First percent in clause 3",
+    "Second percent in clause 3", "Third percent in clause 3", "Dollars in clause 5",
+    "Days in clause 5", "Percent in clause 6", "Least gift in clause 6",
+    "Smallest amount to ask for, in dollars", "Featured amount, in dollars",
+  ]
+  expect tab.count(css(".rules input[inputmode]")) == fields.size
+
+  for files, field in fields {
+    accepted = tab.value(field)
+    for (typed, key) in [("2,5", ""), ("-5", "enter"), ("", "tab")] {
+      // This one may be blank.
+      if typed == "" and field == "Featured amount, in dollars" { continue }
+
+      tab.type(field, typed)
+      if key != "" { tab.press(key) }
+      tab.click("Download for mail merge")
+      expect tab.downloads().size == files
+      expect tab.value(field) == typed and tab.is_focused(field)
+    }
+
+    enter(tab, field, accepted)
+    expect tab.downloads().size == files
+    expect mail_merge_lines(tab)[1..] == expected_lines(chosen)
+
+    // Only ten downloads may begin in 1.2 seconds.
+    wait(200ms)
+  }
+}
+
+test "with no letters there's nothing to download" {
+  tab = open_office()
+  enter(tab, "Contribution limit", "9")
+  expect tab.is_disabled("Download for mail merge")
 }
