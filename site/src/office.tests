@@ -4,7 +4,7 @@ import json
 import test_tabs { BrowserTab, css, open_tab }
 import ./rules/campaign { Campaign }
 import ./rules/clause { Clause }
-import ./rules/files { small_file }
+import ./rules/files { loaded, refunded_file, small_file }
 import ./rules/people { maya, newcomer }
 import ./rules/plan { Plan }
 import ./rules/supporter { Gift, Pledge, Supporter }
@@ -66,6 +66,9 @@ pub fn open_list(file: Str = small_file) -> BrowserTab {
   tab
 }
 
+// Opens Eve's list, with her refunded gift, in Chromium.
+pub fn open_refunded() -> BrowserTab { in_chromium(open_campaign(loaded(refunded_file))) }
+
 // Asking for a size is what moves a test to Chromium.
 pub fn in_chromium(tab: BrowserTab) -> BrowserTab {
   _ = tab.bounding_box(css("html"))
@@ -107,10 +110,15 @@ pub fn mail_merge_lines(tab: BrowserTab) -> List<Text> {
   files_so_far(tab)[earlier]
 }
 
-// These two read the sheet that's open.
+// These three read the sheet that's open.
 pub fn card_in_sheet(tab: BrowserTab) -> Text { tab.texts(css(".reply-card li")).join(" ") }
 
 pub fn room_in_sheet(tab: BrowserTab) -> Text { tab.texts(css(".ledger .total dd"))[0] }
+
+pub fn refusals_in_sheet(tab: BrowserTab) -> List<Text> { tab.texts(css("dialog .refusal")) }
+
+// The room of the table's first supporter.
+pub fn room_in_table(tab: BrowserTab) -> Text { tab.texts(css(".supporters tbody td"))[3] }
 
 // The table's column of suggested amounts.
 pub fn suggested(tab: BrowserTab) -> List<Text> { tab.texts(css(".supporters .amounts")) }

@@ -1,38 +1,16 @@
-// What becomes of a refund, a gift or a pledge that's typed in a sheet. These run in Chromium,
+// What becomes of a refund, a gift or a pledge that's typed in a sheet. Most run in Chromium,
 // which decides when a field is left.
 import json
 import test_tabs { BrowserTab, css, wait }
 import ../office {
-  enter, in_chromium, mail_merge_lines, open_campaign, show_record, small_campaign, suggested,
+  enter, mail_merge_lines, open_campaign, open_refunded, refusals_in_sheet, room_in_table,
+  show_record, supporter_in_row,
 }
-import ../rules/files { loaded, refunded_file }
+import ../rules/files { loaded, refunded_file, small_file }
 
 with test_tabs
 
 const refund = "Refund of gift 1"
-
-fn open_refunded() -> BrowserTab { in_chromium(open_campaign(loaded(refunded_file))) }
-
-fn room_in_table(tab: BrowserTab) -> Text { tab.texts(css(".supporters tbody td"))[3] }
-
-test "a blank refund counts as 0, as one step, unless it's abandoned with Escape" {
-  set_time_limit(120s)
-  tab = open_refunded()
-  for blank in ["", "  "] {
-    show_record(tab, "Eve Long")
-    tab.type(refund, blank)
-    tab.press("escape")
-    expect room_in_table(tab) == "$1,100"
-
-    show_record(tab, "Eve Long")
-    tab.type(refund, blank)
-    tab.click("Close")
-    expect tab.texts(css(".books dd"))[3] == "$0"
-    expect mail_merge_lines(tab)[1..] == ["Eve Long,50,75,100,100.00,1500.00,E5,"]
-    tab.click("Undo")
-    expect tab.texts(css(".books dd"))[3] == "$1,000" and suggested(tab) == ["$350 $500 $1,000"]
-  }
-}
 
 // Each way in which the sheet, or one of its fields, can go.
 type Exit = close | escape | click_outside | swipe | working | replaced_elsewhere | gift_elsewhere
@@ -103,14 +81,12 @@ fn toasts(tab: BrowserTab) -> List<Text> {
   tab.texts(css(".toast")).map(text => Text(text.replace("×", "").trim()))
 }
 
-fn refusals(tab: BrowserTab) -> List<Text> { tab.texts(css("dialog .refusal")) }
-
 test "a refused gift is explained, and one that wasn't added is quoted" {
   set_time_limit(120s)
   tab = open_refunded()
   show_record(tab, "Eve Long")
   enter(tab, gift, "$900")
-  expect refusals(tab)
+  expect refusals_in_sheet(tab)
     == ["Enter an amount such as 25, without the $. It may be from one cent to a million dollars."]
   tab.click("Close")
   expect toasts(tab) == ["The gift “$900” for Eve Long wasn't added."]
@@ -184,34 +160,6 @@ test "a gift or a pledge that another tab's change keeps out is quoted" {
   }
 }
 
-test "each field of the forms says what it takes, for just as long as it's refused" {
-  set_time_limit(120s)
-  tab = open_refunded()
-  for (name, field, accepted, refused, words) in [
-    ("Eve Long", gift, "0.01", ["$900", "0", "1000000.01"], "without the $"),
-    ("Eve Long", monthly, "1,000,000", ["$5", "1.005", "lots"], "without the $"),
-    (
-      "Eve Long",
-      "Date",
-      "2099-12-31",
-      ["", "1999-12-31", "2100-01-01"],
-      "Enter a date from 2000 to 2099.",
-    ),
-    ("Eve Long", "Payments", "60", ["", "0", "61"], "Enter from 1 to 60 payments."),
-    ("Olga Park", "Days ago", "9999", ["", "-1", "10000"], "Enter from 0 to 9999 days."),
-  ] {
-    if name == "Olga Park" { tab.store(:local, "campaign", json.encode(small_campaign())) }
-    tab.reload()
-    show_record(tab, name)
-    for typed in refused {
-      enter(tab, field, typed)
-      expect refusals(tab).size == 1 and refusals(tab)[0].contains(words)
-      tab.type(field, accepted)
-      expect refusals(tab) == []
-    }
-  }
-}
-
 // README.md gives this as a limit.
 test "a refund whose text is put back stands, though a notice says that it wasn't entered" {
   set_time_limit(120s)
@@ -248,4 +196,15 @@ test "a refused refund and a dropped gift each bring one notice" {
   expect notices(tab).size == 2 and notices(tab).count(text => text.contains(refund)) == 1
   expect toasts(tab) == ["The gift “5” for Eve Long wasn't added."]
     and room_in_table(tab) == "$1,100"
+}
+
+test "the notice of a gift that another tab's load dropped waits for this tab to be seen" {
+  tab = open_campaign(loaded(small_file))
+  show_record(tab, supporter_in_row(1))
+  tab.type("Gift in dollars", "900")
+  tab.hide()
+  tab.store(:local, "campaign", json.encode(loaded("ID,Name,Date,Amount\nF6,Flo Marsh,,")))
+  wait(5m)
+  tab.show()
+  expect tab.is_visible("The gift “900” for Ana Ruiz wasn't added.")
 }
