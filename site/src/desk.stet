@@ -16,6 +16,7 @@ live saved = storage.slot("campaign", campaign.sample(), on.outside_change: @his
 
 pub live plan = @saved.value.plan
 pub live supporters = @saved.value.supporters
+pub live has_own_list = @saved.value.has_own_list()
 pub live mailing_date = @saved.value.mailing_date
 pub live ignored_columns = @saved.value.ignored_columns
 pub live entries = @saved.value.entries()
@@ -40,7 +41,7 @@ pub fn change(make_change: pure fn(edit Campaign)) {
 
 // Asks first if the supporters are from a loaded list, which may have been changed here since.
 pub fn may_replace_supporters(replacement: Str) -> Bool {
-  if newest().mailing_date is none { return true }
+  if not newest().has_own_list() { return true }
   await dialog.confirm(
     "Replace your list with {replacement}?",
     detail: "Any gifts, refunds and pledges that you entered here go with it. Your rules stay, and Undo brings the list back until you reload.",

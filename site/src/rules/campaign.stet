@@ -28,6 +28,9 @@ pub fn sample() -> Campaign {
   Campaign { plan: Plan { clauses: Preset.steady.clauses() }, supporters: made_up.supporters(1) }
 }
 
+// Whether the supporters were loaded from the campaign's own file, and aren't made up.
+pub fn Campaign.has_own_list(self) -> Bool { @mailing_date is not none }
+
 pub fn Campaign.entries(self) -> List<Entry> {
   claim result.size == @supporters.size
   claim every at, entry in result {
@@ -54,6 +57,13 @@ pub fn Campaign.load(edit self, file: Contents, today: Day) {
   @supporters = roster.supporters(file.rows, date)
   @ignored_columns = file.ignored
   @mailing_date = date
+}
+
+// The opposite of `load`. Only the rules are kept, so all that belongs to a list goes with it.
+pub fn Campaign.make_up_supporters(edit self, seed: Int) {
+  claim @plan == old @plan and @mailing_date is none and @ignored_columns.is_empty()
+
+  self = Campaign { plan: @plan, supporters: made_up.supporters(seed) }
 }
 
 // Whether the supporter is just as they were, but that each gift is this many days older.

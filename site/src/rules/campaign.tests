@@ -1,4 +1,5 @@
 import ./day { age_at, day_before, on }
+import ./files { loaded, misheaded_file }
 
 // Under the first screen's rules, someone has given $40 on that day.
 fn with_gift(given: Day, mailing: Day) -> Campaign {
@@ -35,4 +36,13 @@ test "made-up supporters can't be given a mailing date" {
   var chosen = sample()
   chosen.move_mailing(on("2027-02-01"))
   expect chosen == sample()
+}
+
+test "made-up supporters leave nothing of a list but the rules" {
+  var chosen = loaded(misheaded_file)
+  chosen.plan.limit = 900
+  expect chosen.has_own_list() and chosen.ignored_columns.size == 2
+  chosen.make_up_supporters(1)
+  expect not chosen.has_own_list()
+  expect chosen == Campaign { ..sample(), plan: Plan { ..sample().plan, limit: 900 } }
 }

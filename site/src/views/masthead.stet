@@ -2,8 +2,6 @@ import browser
 import icons { Icon }
 import widgets/toasts
 import ../desk
-import ../rules/campaign { Campaign }
-import ../rules/made_up
 import ../rules/mail_merge
 import ../rules/money { usd_text }
 import ./history_buttons { HistoryButtons }
@@ -40,13 +38,8 @@ action replace_supporters() {
   skip if running
 
   if not await desk.may_replace_supporters("new supporters") { return }
-  supporters = made_up.supporters(Random.below(1_000_000))
-  desk.change(it => it = Campaign {
-    plan: it.plan,
-    supporters,
-    mailing_date: none,
-    ignored_columns: [],
-  })
+  seed = Random.below(1_000_000)
+  desk.change(it => it.make_up_supporters(seed))
 }
 
 fn download() {

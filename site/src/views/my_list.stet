@@ -56,14 +56,14 @@ pub view MyList() {
         <Icon name={icons.file_up}/> "Load my list"
       </uploads.FileButton>
     </header>
-    if desk.is_unsaved and desk.mailing_date is not none {
+    if desk.is_unsaved and desk.has_own_list {
       <p class="alert warning" role="alert">
         "This browser couldn't save your list. You can still work and download, but a reload "
         "goes back to what was saved before."
       </p>
     }
     if not @problems.is_empty() { <Problems/> }
-    if desk.mailing_date is not none {
+    if desk.has_own_list {
       <p class="hint">
         "Clauses count days back from the mailing date. It doesn't change anyone's room."
       </p>

@@ -39,14 +39,14 @@ pub view GiftForm(person: Supporter) {
     amount_label="Gift in dollars"
     button_label="Add gift"
     detail={@age.map(it => Detail.age(it))}
-    detail_rule={if desk.mailing_date is none { days_rule } else { date_rule }}
+    detail_rule={if desk.has_own_list { date_rule } else { days_rule }}
   >
-    if desk.mailing_date is none {
-      <label>"Days ago" <input inputmode="numeric" value={edit @days_ago}/></label>
-    } else {
+    if desk.has_own_list {
       <label>
         "Date" <input type="date" min="2000-01-01" max="2099-12-31" value={edit @date}/>
       </label>
+    } else {
+      <label>"Days ago" <input inputmode="numeric" value={edit @days_ago}/></label>
     }
   </AddForm>
 }

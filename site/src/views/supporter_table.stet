@@ -82,7 +82,7 @@ pub view SupporterTable(edit band: Band?) {
       <data_table.Filter table={@table} field="outcome"/>
     </header>
     <p class="hint">
-      if desk.mailing_date is none { "They're all made up. " }
+      if not desk.has_own_list { "They're all made up. " }
       "Pick one to see the working."
     </p>
     <data_table.Table
