@@ -4,11 +4,11 @@ import widgets/tooltips
 import ./desk
 import ./rules/spread { Band }
 import ./typing
+import ./undo_keys
 import ./views/charts { Charts }
 import ./views/clause_list { ClauseList }
 import ./views/final_steps { FinalSteps }
 import ./views/friendly_figures { FriendlyFigures }
-import ./views/history_buttons { run_shortcut }
 import ./views/limit_field { LimitField }
 import ./views/list_guide { ListGuide }
 import ./views/masthead { Masthead }
@@ -24,7 +24,14 @@ view Page() {
   // The range that was picked in the chart, to which the table is narrowed.
   var band: Band? = none
 
-  <div class="desk" on.mount={typing.watch_fields()} on.keydown={run_shortcut(event)}>
+  <div
+    class="desk"
+    on.mount={
+      typing.watch_fields()
+      undo_keys.confine_browser_undo()
+    }
+    on.keydown={undo_keys.handle(event)}
+  >
     <Masthead/>
     <main>
       <div class="rules">

@@ -33,7 +33,7 @@ pub fn newest() -> Campaign {
 }
 
 pub fn change(make_change: pure fn(edit Campaign)) {
-  typing.finish()
+  typing.end_at_change()
   before = newest()
   @saved.change(make_change)
   if @saved.value != before { @history.record(before) }

@@ -13,7 +13,7 @@ pub fn when_removed(tell: later nonblocking fn()) {
 
 // A field that's taken away while it has the focus is never left, so its typing isn't entered.
 pub fn watch_refund(field: HTMLInputElement, name: Str) {
-  await when_removed(() => if typing.text_in(field) is some(typed) {
+  await when_removed(() => if typing.unfinished_in(field)?.latest is some(typed) {
     refund = if typed.is_blank() { "The blank refund" } else { "The refund “{typed}”" }
     tell_of_loss("{refund} for {name} wasn't entered.")
   })

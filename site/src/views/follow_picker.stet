@@ -34,7 +34,7 @@ pub view FollowPicker(entry: Entry) {
     <Combobox
       aria-label="Follow someone else"
       placeholder="Someone else…"
-      data-own-undo=""
+      data-search-box=""
       mode={:auto_highlight}
       text={@typed}
       options={@matches}

@@ -80,7 +80,7 @@ view GiftRow(person: Supporter, at: Int, gift: Gift) {
       inputmode="decimal"
       value={some(gift.refunded)}
       on.change={set_refund(value else 0)}
-      on.keydown.escape={typing.finish()}
+      on.keydown.escape={typing.abandon()}
       on.mount={await watch_refund(element, person.name)}
     />
     <button

@@ -114,7 +114,7 @@ view AddForm(
       <input
         inputmode="decimal"
         aria-invalid={@is_refused}
-        data-own-undo={if @amount.text() == "" { none } else { some("") }}
+        data-needs-adding=""
         value={edit @amount}
       />
     </label>

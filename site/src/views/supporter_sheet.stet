@@ -6,9 +6,10 @@ import ../desk
 import ../rules/campaign { Entry }
 import ../rules/money { dollars_text, usd_text }
 import ../rules/working
+import ../undo_keys
 import ./amounts { OutcomeMark }
 import ./giving_record { GivingRecord }
-import ./history_buttons { HistoryButtons, run_shortcut }
+import ./history_buttons { HistoryButtons }
 import ./room_ledger { RoomLedger }
 
 pub view SupporterSheet(entry: Entry) {
@@ -17,7 +18,7 @@ pub view SupporterSheet(entry: Entry) {
     class="working"
     aria-label={entry.supporter.name}
     on.close={desk.close_sheet()}
-    on.keydown={run_shortcut(event)}
+    on.keydown={undo_keys.handle(event)}
   >
     <div class="parts">
       <header>
