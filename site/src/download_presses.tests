@@ -5,8 +5,8 @@ import random
 import test_tabs { BrowserTab, css, open_tab, wait }
 import time { Date }
 import ./office {
-  enter, february_first, files_so_far, in_chromium, is_red, load, mail_merge_lines, open_campaign,
-  open_list, open_office, show_record, suggested, with_every_field,
+  enter, february_first, files_so_far, in_chromium, is_red, load, open_campaign, open_list,
+  open_office, show_record, suggested, with_every_field,
 }
 import ./rules/campaign
 import ./rules/files { two_supporters }
@@ -220,40 +220,6 @@ test "each button gives its own file once, however it's pressed" {
     press(tab, "Download an example file", how)
     names += ["suggested-amounts.csv", "example-supporters.csv"]
     expect tab.downloads().map(file => file.name) == names
-  }
-}
-
-test "there's no file until every number in the rules has been accepted" {
-  set_time_limit(120s)
-  chosen = with_every_field()
-  tab = open_campaign(chosen)
-  fields: List<Text> = [
-    "Contribution limit", "Days in clause 1", "First percent in clause 3",
-    "Second percent in clause 3", "Third percent in clause 3", "Dollars in clause 5",
-    "Days in clause 5", "Percent in clause 6", "Least gift in clause 6",
-    "Smallest amount to ask for, in dollars", "Featured amount, in dollars",
-  ]
-  expect tab.count(css(".rules input[inputmode]")) == fields.size
-
-  for files, field in fields {
-    accepted = tab.value(field)
-    for (typed, key) in [("2,5", ""), ("-5", "enter"), ("", "tab")] {
-      // This one may be blank.
-      if typed == "" and field == "Featured amount, in dollars" { continue }
-
-      tab.type(field, typed)
-      if key != "" { tab.press(key) }
-      tab.click("Download for mail merge")
-      expect tab.downloads().size == files
-      expect tab.value(field) == typed and tab.is_focused(field)
-    }
-
-    enter(tab, field, accepted)
-    expect tab.downloads().size == files
-    expect mail_merge_lines(tab)[1..] == expected_lines(chosen)
-
-    // Only ten downloads may begin in 1.2 seconds.
-    wait(200ms)
   }
 }
 

@@ -11,7 +11,8 @@ fn focused_field_keeps_keys() -> Bool {
   focused = document.active_element else return false
   is_search_box = focused.matches("[type=search], [data-search-box]")
   is_refused = focused.matches(":invalid")
-  is_waiting = focused.matches("[data-needs-adding]") and focused.as<HTMLInputElement>()?.value != ""
+  is_waiting =
+    focused.matches("[data-needs-adding]") and focused.as<HTMLInputElement>()?.value != ""
   is_search_box or typing.unfinished() is not none or is_refused or is_waiting
 }
 

@@ -3,6 +3,7 @@ import ../rules/clause { Action, Audience, Percent }
 import ../rules/figures { Rounding }
 import ../rules/supporter { Basis }
 import ./amounts { ordinals }
+import ./download_gate { GatedInput }
 
 // Each kind of audience, as it is when it's first picked.
 const audiences: List<Audience> = [
@@ -20,6 +21,9 @@ table choice_text(audience: Audience) -> Text {
   :major(_)  => "large givers"
 }
 
+// Every number in a clause is one of these. The class brings this file's styles to it.
+view NumberField(...input) {<GatedInput class="number" inputmode="numeric" .../>}
+
 // `number` is the clause's place in the list, which tells its fields from the other clauses'.
 pub view ActionFields(action: Action, number: Int, on.change: Action) {
   <div class="sentence">
@@ -36,20 +40,16 @@ pub view ActionFields(action: Action, number: Int, on.change: Action) {
       }
       :start_at(dollars) => {
         <b>"Start"</b> "at $"
-        <input
+        <NumberField
           aria-label="Dollars in clause {number}"
-          form="mailing"
-          inputmode="numeric"
           value={dollars}
           on.change={on.change(:start_at(value))}
         />
       }
       :scale(percent) => {
         <b>"Scale"</b> "all three to"
-        <input
+        <NumberField
           aria-label="Percent in clause {number}"
-          form="mailing"
-          inputmode="numeric"
           value={percent}
           on.change={on.change(:scale(value))}
         />
@@ -58,10 +58,8 @@ pub view ActionFields(action: Action, number: Int, on.change: Action) {
       :spread(percents) => {
         <b>"Spread"</b> "to"
         for at, percent in percents key at {
-          <input
+          <NumberField
             aria-label="{ordinals[at]} percent in clause {number}"
-            form="mailing"
-            inputmode="numeric"
             value={percent}
             on.change={on.change(:spread(replaced(percents, at, value)))}
           />
@@ -106,10 +104,8 @@ pub view AudienceFields(audience: Audience, number: Int, on.change: Audience) {
     match audience {
       :recent(days) => {
         "in the last"
-        <input
+        <NumberField
           aria-label="Days in clause {number}"
-          form="mailing"
-          inputmode="numeric"
           value={days}
           on.change={on.change(:recent(value))}
         />
@@ -117,10 +113,8 @@ pub view AudienceFields(audience: Audience, number: Int, on.change: Audience) {
       }
       :lapsed(days) => {
         "quiet over"
-        <input
+        <NumberField
           aria-label="Days in clause {number}"
-          form="mailing"
-          inputmode="numeric"
           value={days}
           on.change={on.change(:lapsed(value))}
         />
@@ -128,10 +122,8 @@ pub view AudienceFields(audience: Audience, number: Int, on.change: Audience) {
       }
       :major(least) => {
         "with a gift of $"
-        <input
+        <NumberField
           aria-label="Least gift in clause {number}"
-          form="mailing"
-          inputmode="numeric"
           value={least}
           on.change={on.change(:major(value))}
         />

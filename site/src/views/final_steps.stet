@@ -3,6 +3,7 @@ import icons { Icon }
 import ../desk
 import ../rules/asks { Fallback }
 import ../rules/money { dollars_text }
+import ./download_gate { GatedInput }
 
 table fallback_text(fallback: Fallback) -> Str {
   :friendly => "Fill the card with friendly figures"
@@ -27,8 +28,7 @@ pub view FinalSteps() {
     </label>
     <label>
       "Smallest amount to ask for, in dollars"
-      <input
-        form="mailing"
+      <GatedInput
         inputmode="numeric"
         value={desk.plan.smallest}
         on.change={desk.change(it => it.plan.smallest = value)}
@@ -36,8 +36,7 @@ pub view FinalSteps() {
     </label>
     <label>
       "Featured amount, in dollars"
-      <input
-        form="mailing"
+      <GatedInput
         inputmode="numeric"
         value={desk.plan.featured}
         on.change={desk.change(it => it.plan.featured = value)}

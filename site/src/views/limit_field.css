@@ -15,4 +15,4 @@ p { grid-area: 2 / 1 / auto / -1; margin: 0; color: #ccd7ee; font-size: 0.82rem 
 .limit:has(:user-invalid) .about, .limit:not(:has(:user-invalid)) .refusal { visibility: hidden }
 
 .input { background: var(--card); color: var(--foreground); font-size: 1.15rem }
-.input input { min-width: 0; font-size: inherit; font-weight: 700; text-align: end }
+.input .number { min-width: 0; font-size: inherit; font-weight: 700; text-align: end }

@@ -1,14 +1,15 @@
 import ../desk
 import ../rules/money { usd_text }
+import ./download_gate { GatedInput }
 
 pub view LimitField() {
   <section class="panel limit">
     <label for="limit">"Contribution limit"</label>
     <div class="input">
       <span>"$"</span>
-      <input
+      <GatedInput
         id="limit"
-        form="mailing"
+        class="number"
         inputmode="decimal"
         value={desk.plan.limit}
         on.change={desk.change(it => it.plan.limit = value)}

@@ -1,2 +1,2 @@
 label { display: flex; align-items: center; gap: 0.5rem; white-space: nowrap }
-input { width: auto }
+.date { width: auto }

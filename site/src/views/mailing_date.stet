@@ -1,5 +1,6 @@
 import ../desk
 import ../rules/day { Day }
+import ./download_gate { GatedInput }
 
 // A date that's picked from the calendar counts at once. One that's typed passes through others on
 // the way, so it waits for Enter or for the focus to leave, as a number does.
@@ -21,9 +22,9 @@ pub view MailingDate(date: Day) {
 
   <label>
     "Mailing date"
-    <input
+    <GatedInput
       type="date"
-      form="mailing"
+      class="date"
       required
       min="2000-01-01"
       max="2099-12-31"

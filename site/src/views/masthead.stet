@@ -4,6 +4,7 @@ import widgets/toasts
 import ../desk
 import ../rules/mail_merge
 import ../rules/money { usd_text }
+import ./download_gate { DownloadGate }
 import ./history_buttons { HistoryButtons }
 
 pub view Masthead() {
@@ -18,9 +19,7 @@ pub view Masthead() {
       <button class="ghost" on.click={replace_supporters()}>
         <Icon name={icons.shuffle}/> "New supporters"
       </button>
-      // The rules' numbers and the mailing date say `form="mailing"`, so one that's refused stops
-      // the download. Enter in a field can send its form, so only the button's own press downloads.
-      <form id="mailing">
+      <DownloadGate>
         <button
           type="button"
           class="primary"
@@ -29,7 +28,7 @@ pub view Masthead() {
         >
           <Icon name={icons.download}/> "Download for mail merge"
         </button>
-      </form>
+      </DownloadGate>
     </div>
   </header>
 }
@@ -43,9 +42,7 @@ action replace_supporters() {
 }
 
 fn download() {
-  fields = document.get_element_by_id("mailing")?.as<HTMLFormElement>()
-    else panic("the masthead draws that form")
-  if not fields.report_validity() { return }
+  if not download_gate.check_fields() { return }
 
   Files.download(File([mail_merge.csv_text(desk.newest())], "suggested-amounts.csv"))
   letters = desk.totals.letters.with_noun("letter", "letters")
