@@ -26,77 +26,35 @@ pub table Outcome | label: Str {
   skipped         | "Skipped"
 }
 
-spec fn is_skipped(plan: Plan, supporter: Supporter) -> Bool {
-  any clause in plan.clauses {
-    clause.is_on and clause.action is :skip and is_member(clause.audience, supporter)
-  }
-}
-
-// The amounts that these effects leave. Everyone begins at the smallest amount.
-spec fn draft_after(effects: [Effect], plan: Plan) -> Draft {
-  last = effects.last() else return [Usd(plan.smallest); 3]
-  if last is :amounts(draft) { draft } else { draft_after(effects[..effects.size - 1], plan) }
-}
-
-// Whether each effect is what its clause does to the amounts that the clauses above it left.
-spec fn follows_clauses(effects: [Effect], plan: Plan, supporter: Supporter) -> Bool {
-  effects.size <= plan.clauses.size and every at, effect in effects {
-    is_effect(effect, plan.clauses[at], draft_after(effects[..at], plan), supporter, plan.figures)
-  }
-}
-
-// Whether the action could lift the first amount above what the supporter has given.
-spec fn can_raise(action: Action) -> Bool {
-  match action {
-    :start_from(_) | :skip => false
-    :start_at(_) => true
-    :scale(percent) => percent > 100
-    :spread(percents) => percents[0] > 100
-    :round(rounding) => rounding != :down
-  }
-}
-
-spec fn is_raised(plan: Plan, supporter: Supporter) -> Bool {
-  any clause in plan.clauses {
-    clause.is_on and can_raise(clause.action) and is_member(clause.audience, supporter)
-  }
-}
-
-// Whether a sum is within the smallest amount, or within one of the supporter's gifts.
-spec fn is_modest(cents: Int, plan: Plan, supporter: Supporter) -> Bool {
-  cents <= plan.smallest * 100 or any gift in supporter.gifts { cents <= cents_kept(gift) }
-}
-
 pub fn suggest(plan: Plan, supporter: Supporter) -> Suggestion {
   spec cents_left = plan.limit.units - cents_counted(supporter)
-  claim result.room.units == cents_left
+
+  // First come the brief's three rules.
 
   // Nobody who gives a suggested amount goes past the limit, even once their pledges are paid.
   claim every amount in result.amounts {
     cents_counted(supporter) + amount * 100 <= plan.limit.units
   }
 
-  claim every amount in result.amounts { amount >= plan.smallest }
+  // There are at most three amounts, and they're distinct and rising.
   claim result.amounts.size <= 3 and is_rising(result.amounts)
 
-  // A skip holds wherever it stands among the clauses, so a recent giver isn't asked again.
-  claim if is_skipped(plan, supporter) { result.amounts.is_empty() and result.wanted.is_empty() }
-  claim every clause in plan.clauses {
-    if clause.is_on and clause.action is :skip and clause.audience is :recent(days) {
-      result.amounts.is_empty()
-        or every gift in supporter.gifts { gift.days_ago > days or gift.refunded == gift.amount }
+  // However high the clauses aim, a card is short only for lack of room, unless amounts are to be
+  // left out. A short one holds the smallest amount and each friendly figure above it that fits.
+  claim if not is_skipped(plan, supporter)
+      and plan.fallback != :nothing
+      and result.amounts.size < 3 {
+    every dollars: Int {
+      is_figure =
+        dollars == plan.smallest or (dollars > plan.smallest and is_friendly(plan.figures, dollars))
+      if is_figure and dollars * 100 <= cents_left { result.amounts.has(dollars) }
     }
   }
 
-  // Anyone else gets their own three amounts, unless the largest doesn't fit. Those that do fit
-  // stay. Only the featured amount can change that afterward.
-  claim if not is_skipped(plan, supporter) {
-    result.wanted.size == 3
-      and (result.fitted == result.wanted or result.wanted[2] * 100 > cents_left)
-      and every amount in result.wanted {
-        if amount * 100 <= cents_left { result.fitted.has(amount) }
-      }
-  }
+  // Next is how a card is made, in the order of its steps.
+
+  // Their room is what their gifts, less refunds, and their pledges leave of the limit.
+  claim result.room.units == cents_left
 
   // The amounts are the ones that the plan calls for. The clauses run in order as far as the first
   // skip, and what the last one leaves is separated, and then fitted into the room.
@@ -123,24 +81,29 @@ pub fn suggest(plan: Plan, supporter: Supporter) -> Suggestion {
     result.amounts == result.fitted
   }
 
-  // It never changes who gets a letter, shortens a card or costs one more than one amount, and it
-  // brings no other with it.
-  claim result.amounts.is_empty() == result.fitted.is_empty()
-  claim result.amounts.size >= result.fitted.size
-  claim result.fitted.count(amount => not result.amounts.has(amount)) <= 1
-  claim every amount in result.amounts { result.fitted.has(amount) or amount == plan.featured }
+  // The rest are harms that must never happen, whatever those steps say.
 
-  // However high the clauses aim, a card is short only for lack of room, unless amounts are to be
-  // left out. A short one holds the smallest amount and each friendly figure above it that fits.
-  claim if not is_skipped(plan, supporter)
-      and plan.fallback != :nothing
-      and result.amounts.size < 3 {
-    every dollars: Int {
-      is_figure =
-        dollars == plan.smallest or (dollars > plan.smallest and is_friendly(plan.figures, dollars))
-      if is_figure and dollars * 100 <= cents_left { result.amounts.has(dollars) }
+  // A skip holds wherever it stands among the clauses, so a recent giver isn't asked again.
+  claim if is_skipped(plan, supporter) { result.amounts.is_empty() and result.wanted.is_empty() }
+  claim every clause in plan.clauses {
+    if clause.is_on and clause.action is :skip and clause.audience is :recent(days) {
+      result.amounts.is_empty()
+        or every gift in supporter.gifts { gift.days_ago > days or gift.refunded == gift.amount }
     }
   }
+
+  // Anyone else gets their own three amounts, unless the largest doesn't fit. Those that do fit
+  // stay. Only the featured amount can change that afterward.
+  claim if not is_skipped(plan, supporter) {
+    result.wanted.size == 3
+      and (result.fitted == result.wanted or result.wanted[2] * 100 > cents_left)
+      and every amount in result.wanted {
+        if amount * 100 <= cents_left { result.fitted.has(amount) }
+      }
+  }
+
+  // No letter asks for too little.
+  claim every amount in result.amounts { amount >= plan.smallest }
 
   // Unless a clause raises it, no letter opens above all of a supporter's gifts and the smallest
   // amount, except at the featured amount. The 50 cents are for rounding to the dollar.
@@ -160,6 +123,13 @@ pub fn suggest(plan: Plan, supporter: Supporter) -> Suggestion {
   claim every amount in result.fitted {
     any other in result.wanted { amount <= other }
   }
+
+  // The featured amount never changes who gets a letter, shortens a card or costs one more than one
+  // amount, and it brings no other with it.
+  claim result.amounts.is_empty() == result.fitted.is_empty()
+  claim result.amounts.size >= result.fitted.size
+  claim result.fitted.count(amount => not result.amounts.has(amount)) <= 1
+  claim every amount in result.amounts { result.fitted.has(amount) or amount == plan.featured }
 
   // Only adding up gifts and pledges can overflow, and that takes more than a browser can store.
   claim never panics except [prelude.Slice.sum, Supporter.kept, Supporter.counted]
@@ -202,6 +172,47 @@ pub fn Suggestion.highest(self) -> Usd { Usd(@amounts.last() else 0) }
 // Whether the clause at this place in the plan was applied to the supporter.
 pub fn Suggestion.used_clause(self, place: Int) -> Bool {
   @effects.get(place) is some(:amounts(_) | :skipped)
+}
+
+spec fn is_skipped(plan: Plan, supporter: Supporter) -> Bool {
+  any clause in plan.clauses {
+    clause.is_on and clause.action is :skip and is_member(clause.audience, supporter)
+  }
+}
+
+// The amounts that these effects leave. Everyone begins at the smallest amount.
+spec fn draft_after(effects: [Effect], plan: Plan) -> Draft {
+  last = effects.last() else return [Usd(plan.smallest); 3]
+  if last is :amounts(draft) { draft } else { draft_after(effects[..effects.size - 1], plan) }
+}
+
+// Whether each effect is what its clause does to the amounts that the clauses above it left.
+spec fn follows_clauses(effects: [Effect], plan: Plan, supporter: Supporter) -> Bool {
+  effects.size <= plan.clauses.size and every at, effect in effects {
+    is_effect(effect, plan.clauses[at], draft_after(effects[..at], plan), supporter, plan.figures)
+  }
+}
+
+// Whether the action could lift the first amount above what the supporter has given.
+spec fn can_raise(action: Action) -> Bool {
+  match action {
+    :start_from(_) | :skip => false
+    :start_at(_) => true
+    :scale(percent) => percent > 100
+    :spread(percents) => percents[0] > 100
+    :round(rounding) => rounding != :down
+  }
+}
+
+spec fn is_raised(plan: Plan, supporter: Supporter) -> Bool {
+  any clause in plan.clauses {
+    clause.is_on and can_raise(clause.action) and is_member(clause.audience, supporter)
+  }
+}
+
+// Whether a sum is within the smallest amount, or within one of the supporter's gifts.
+spec fn is_modest(cents: Int, plan: Plan, supporter: Supporter) -> Bool {
+  cents <= plan.smallest * 100 or any gift in supporter.gifts { cents <= cents_kept(gift) }
 }
 
 // The clauses can be followed in only one way, whatever is featured.
