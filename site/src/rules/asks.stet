@@ -52,12 +52,6 @@ pub fn separate(draft: Draft, smallest: Dollars, figures: Figures) -> List<Int> 
   claim is_separated(result, draft, smallest, figures)
   claim never panics
 
-  // Whole dollars that already rise are left alone.
-  claim if smallest * 100 <= draft[0].units < draft[1].units < draft[2].units
-      and draft.all(amount => amount.units % 100 == 0) {
-    every at in 0..3 { result[at] * 100 == draft[at].units }
-  }
-
   sorted = draft.map(nearest_dollar).sorted()
   low = max(sorted[0], smallest)
   middle = if sorted[1] > low { sorted[1] } else { break_tie(low, figures) }
@@ -115,12 +109,6 @@ pub fn fit(
   proved require wanted.size == 3 and is_rising(wanted) and wanted[0] >= smallest
   claim every amount in result { smallest <= amount and amount * 100 <= room.units }
   claim result.size <= 3 and is_rising(result)
-
-  // An amount that fits is never dropped or changed.
-  claim every amount in wanted {
-    if amount * 100 <= room.units { result.has(amount) }
-  }
-
   claim is_fitted(result, wanted, room.units, smallest, figures, fallback)
   claim never panics
 

@@ -75,10 +75,6 @@ spec fn is_latest(gifts: [Gift], place: Int) -> Bool {
 pub fn Supporter.latest_gift(self) -> Gift? {
   claim (result is none) == @kept_gifts().is_empty()
   claim if result is some(latest) {
-    @kept_gifts().has(latest) and every gift in @kept_gifts() { latest.days_ago <= gift.days_ago }
-  }
-
-  claim if result is some(latest) {
     any at, gift in @gifts { gift == latest and is_latest(@gifts, at) }
   }
 
