@@ -18,7 +18,7 @@ import ./rules/supporter { Gift, Supporter }
 with Clock = FakeClock { ms: february_first }, test_tabs
 
 const download = "Download for mail merge"
-const headings = "Name,Amount 1,Amount 2,Amount 3,Room left,Limit,ID,Address"
+const top_row = "Name,Amount 1,Amount 2,Amount 3,Room left,Limit,ID,Address"
 const cy_letter = "Cy Dole,35,50,100,1460.00,1500.00,C3,"
 const dee_letter = "Dee Park,25,35,75,1500.00,1500.00,D4,"
 
@@ -47,7 +47,7 @@ test "trying three dates and then pressing Download gives one file, for the last
   tab = in_chromium(open_list(two_supporters))
   for date in ["2027-03-01", "2027-02-02", "2027-01-10"] { enter(tab, "Mailing date", date) }
   tab.click(download)
-  expect files_so_far(tab) == [[headings, dee_letter]] and tells_of_a_file(tab)
+  expect files_so_far(tab) == [[top_row, dee_letter]] and tells_of_a_file(tab)
 }
 
 test "Enter on Download gives one file, for a date that was typed but not entered" {
@@ -55,7 +55,7 @@ test "Enter on Download gives one file, for a date that was typed but not entere
   tab = in_chromium(open_list(two_supporters))
   tab.type("Mailing date", "2027-02-02")
   tab.press_in(download, "enter")
-  expect files_so_far(tab) == [[headings, cy_letter, dee_letter]]
+  expect files_so_far(tab) == [[top_row, cy_letter, dee_letter]]
 }
 
 test "Enter in the mailing date keeps the focus there while a number is refused" {
@@ -167,7 +167,7 @@ fn file_as_shown(tab: BrowserTab) -> List<Text>? {
   ]
   letters =
     expected_lines(shown).map(line => "{line},{if line.starts_with("Cy") { "C3" } else { "D4" }},")
-  [headings] + letters
+  [top_row] + letters
 }
 
 type Press = click | enter | space | held_enter

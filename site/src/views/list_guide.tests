@@ -1,5 +1,5 @@
 import test_tabs { BrowserTab, css, open_tab, wait }
-import ../office { enter, load, mail_merge_lines }
+import ../office { enter, load, mail_merge_lines, show_record }
 import ../rules/list_row { Column }
 
 with test_tabs
@@ -46,6 +46,7 @@ test "in the example file, someone who has only pledged is yet to give, and hasn
     "Start at $25, for those yet to give $25 · $25 · $25",
     "Scale all three to 75%, for givers quiet over 180 days That isn't them.",
   ]
-  tab.click("Gifts and pledges")
+  tab.click("Close")
+  show_record(tab, "June Park")
   expect tab.texts(css(".bases dd")) == ["None", "None", "None"]
 }
